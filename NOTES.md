@@ -1,0 +1,26 @@
+# Notes
+
+## Open questions about the spec
+
+- **What happens to the partners of a member who aborts?** They abort too, and are told who aborted
+  and why. They could go back to waiting instead, but then their writes might commit later, and the
+  spec says that they don't.
+- **May two members play the same role?** No, since otherwise there would be nothing to agree on.
+  A team with room for two archers uses two role names, such as `archer1` and `archer2`.
+- **Does naming have to be mutual?** Not directly, but every member has to be asked for by the rest:
+  following partners from any member leads to all the others. So an outsider can't delay or abort a
+  team by naming one of its members.
+- **Is a time workable if a member already has a team then?** No. Times are starting times and have
+  no length, so only the very same time is ruled out.
+- **How does a request say which of a partner's sign-ups it means?** By a game's name. A player may
+  wait for any number of games, but has one waiting request for each.
+
+## Rules that must always hold
+
+1. Everyone on my team plays at the same time, which I offered, and I get a role that I offered.
+2. I never play without every friend that I named.
+3. If anyone in my group aborts, none of our writes commit.
+4. We get the earliest time that works for all of us, and we aren't left waiting if we could play.
+5. I'm never on two teams at the same time, and nobody on my team has my role.
+6. A kill loses no team and no waiting request that was reported, and never leaves half a group.
+7. Sending my transaction again never runs it twice.
