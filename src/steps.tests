@@ -1,0 +1,44 @@
+fn writes_of(steps: [Step]) -> List<Write> {
+  committed: Values = Map.of_pairs([("credits", "5"), ("name", "Ann")])
+  var draft = Draft(committed)
+  for step in steps { draft.run(step) }
+  draft.writes()
+}
+
+fn abort_reason(steps: [Step]) -> Text? {
+  _ = writes_of(steps) catch e { return e.reason }
+  none
+}
+
+test "a step sees the writes before it" {
+  expect writes_of([:add("credits", 2), :add("credits", -10)])
+    == [Write { key: "credits", value: "-3" }]
+  expect writes_of([:delete("credits"), :check("credits", :missing), :add("credits", 1)])
+    == [Write { key: "credits", value: "1" }]
+  expect writes_of([:set("name", "Bob"), :check("name", :equals("Bob")), :delete("name")])
+    == [Write { key: "name", value: none }]
+}
+
+test "a step that can't go on says why" {
+  expect abort_reason([:abort("no car")]) == "no car"
+  expect abort_reason([:check("name", :exists), :check("age", :exists)]) == "age is missing"
+  expect abort_reason([:check("age", :equals(""))]) == "age is missing"
+  expect abort_reason([:check("name", :missing)]) == "name exists"
+  expect abort_reason([:check("name", :equals("Bob"))]) == `name is "Ann", not "Bob"`
+  expect abort_reason([:check("age", :compares(:above, 0))]) == "age is 0, which isn't > 0"
+  expect abort_reason([:add("name", 1)]) == `name is "Ann", which isn't a whole number`
+  expect abort_reason([:add("credits", Int.max_value())])
+    == "adding 9223372036854775807 to credits would overflow"
+}
+
+test "each comparison, below its limit, at it and above it" {
+  passing = Comparison.all.map(comparison => {
+    limits = [4, 5, 6].filter(limit => {
+      abort_reason([:check("credits", :compares(comparison, limit))]) is none
+    })
+
+    "5 {comparison.symbol} {limits}"
+  })
+
+  expect passing.join("; ") == "5 < [6]; 5 <= [5, 6]; 5 == [5]; 5 != [4, 6]; 5 >= [4, 5]; 5 > [4]"
+}
