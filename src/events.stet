@@ -1,0 +1,10 @@
+// Everything that can happen to a database. Events hold decisions and not commands, so replaying
+// them runs no steps, and gives the same state even if a later release would decide differently.
+import ./steps { Write }
+import ./transactions { Transaction }
+
+pub type Event = arrived(Transaction) | committed(Commit) | aborted(Abort)
+
+// A group is a list of transactions' names.
+pub data Commit { group: List<Text>, writes: List<Write> }
+pub data Abort { group: List<Text>, culprit: Text, reason: Text }
