@@ -1,0 +1,68 @@
+// A database's files. `journal` only grows, and `head` says how much of it has been committed.
+//
+// An append writes and syncs its bytes, and then replaces the head in one step. So whatever lies
+// past the head is left from a crash and can be cut off, while a journal that doesn't match its
+// head has been damaged and is refused. The bytes before the head never change, so readers need no
+// lock.
+import bytes { Bytes }
+import crc
+import io
+
+data Head { size: Size, checksum: u64 }
+Head is Bytes { is_saved = true }
+
+const empty_head = Head { size: 0, checksum: 0 }
+
+pub data Damaged { detail: Text }
+
+// The head may have been replaced, so the append may or may not last.
+pub data Unconfirmed { cause: io.Error }
+
+// Returns all the bytes that have been committed.
+pub fn read(folder: Path) -> List<u8> {
+  // This is asked first, since a writer could make both files between the two calls.
+  has_journal = io.exists("{folder}/journal")
+  saved = io.read("{folder}/head") catch io.Error { reason: :missing, .. } {
+    if has_journal { fail Damaged { detail: "its head is missing" } }
+    return []
+  }
+
+  head = bytes.try_decode<Head>(saved) else fail Damaged { detail: "its head can't be read" }
+  if head == empty_head { return [] }
+
+  var contents = io.read("{folder}/journal")
+  if contents.size < head.size { fail Damaged { detail: "its journal has been cut short" } }
+  contents.truncate(head.size)
+  if crc.crc64(0, contents) != head.checksum {
+    fail Damaged { detail: "its journal doesn't match its checksum" }
+  }
+
+  contents
+}
+
+// Passes the committed bytes to `decide`, and commits the bytes that it returns after them, all or
+// none. Other writers wait meanwhile. The folder has to exist.
+pub fn append<E>(folder: Path, decide: fn([u8]) -> List<u8> fails E) {
+  _lock = io.lock("{folder}/")
+  contents = read(folder)
+  added = decide(contents)
+
+  // The head is made first, so that a journal without one always means damage.
+  if contents.is_empty() { save_head(folder, empty_head) }
+
+  var file = io.open_to_write("{folder}/journal")
+  file.resize(contents.size)
+  file.write_at(contents.size, added)
+  file.sync()
+
+  // This is saved even if nothing was added, since the last writer may have been killed before its
+  // head was durable, and our caller is about to confirm that writer's work.
+  head = Head {
+    size: contents.size + added.size,
+    checksum: crc.crc64(crc.crc64(0, contents), added),
+  }
+
+  save_head(folder, head) catch cause { fail Unconfirmed { cause } }
+}
+
+fn save_head(folder: Path, head: Head) { io.save("{folder}/head", bytes.encode(head)) }

@@ -1,0 +1,59 @@
+import system { FakeDisk }
+
+with Fs, Disk, FileInfo, FileControl = FakeDisk.new()
+
+fn add(text: Str) {
+  io.make_folders("db")
+  append("db", _ => copy text.bytes)
+}
+
+test "appends are read back in order" {
+  expect read("db").is_empty()
+  add("one ")
+  add("")
+  add("two")
+  expect read("db") == "one two".bytes
+}
+
+test "what a crash left past the head is ignored, and then cut off" {
+  add("one ")
+  io.save("db/journal", "one half of a long rec")
+  expect read("db") == "one ".bytes
+  add("two")
+  expect io.read("db/journal") == "one two".bytes
+}
+
+test "a changed or lost byte is refused, and nothing is written over it" {
+  add("one two")
+  path: Path = "db/{each("head", "journal")}"
+  var contents = io.read(path)
+  at = each(0..contents.size)
+  if each(true, false) { contents[at] ^= u8(1) << each(0..8) } else { contents.truncate(at) }
+  io.save(path, contents)
+
+  expect read("db") fails Damaged { .. }
+  expect add("three") fails Damaged { .. }
+  expect io.read(path) == contents
+}
+
+test "a lost file isn't taken for an empty database" {
+  add("one")
+  if each(true, false) {
+    io.remove("db/head")
+    expect add("two") fails Damaged { detail: "its head is missing" }
+  } else {
+    io.remove("db/journal")
+    expect add("two") fails io.Error { reason: :missing, .. }
+  }
+}
+
+test "a power cut leaves all of an append or none, and all if it was confirmed" {
+  before = each("", "one ")
+  if not before.is_empty() { add(before) }
+  Disk.power_loss_after = each(0..25)
+  var is_confirmed = true
+  add("two") catch _ { is_confirmed = false }
+  Disk.restart(each(0..10))
+
+  expect read("db") == (before + "two").bytes or (not is_confirmed and read("db") == before.bytes)
+}
