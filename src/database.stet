@@ -12,7 +12,7 @@ pub type Database {
   pub readonly entries: Map<Text, Entry> = Map(),  // by name, in order of arrival
 }
 
-pub type Refusal = name_in_use(name: Text)
+pub type Refusal = name_in_use(name: Text) | unknown_name(name: Text)
 
 pub fn Database.new() -> Database { Database {} }
 

@@ -1,9 +1,11 @@
 // Everything that can happen to a database. Events hold decisions and not commands, so replaying
 // them runs no steps, and gives the same state even if a later release would decide differently.
+import bytes { Bytes }
 import ./steps { Write }
 import ./transactions { Transaction }
 
 pub type Event = arrived(Transaction) | committed(Commit) | aborted(Abort)
+pub Event is Bytes { is_saved = true }
 
 // A group is a list of transactions' names.
 pub data Commit { group: List<Text>, writes: List<Write> }

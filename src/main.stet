@@ -1,1 +1,88 @@
-fn main() {}
+import cli
+import io
+import system
+import ./database { Refusal }
+import ./events { Event }
+import ./journal { Damaged, Unconfirmed }
+import ./report
+import ./script { SyntaxError }
+import ./store { NoDatabase }
+
+// Runs transactions that wait for their partners, and commit as one group.
+data Options {
+  folder: cli.File,  // the database's folder
+  command: Command,
+}
+
+type Command =
+  | submit(script: cli.File?)  // run a script, from a file or standard input
+  | status(names: List<Text>)  // say how these transactions stand, or all of them
+  | get(key: Text)             // print a committed value
+  | values(prefix: Text?)      // list the committed values, or those whose keys begin with PREFIX
+
+Options is cli.Cli { folder as "DB", command as "COMMAND" }
+
+data NoSuchKey { key: Text }
+
+fn main() -> u8 {
+  options = cli.read<Options>("entangle") catch e { return cli.report(e) }
+  folder = options.folder.text()
+
+  // Nothing is printed until it has been saved.
+  output = run(options.folder.path(), options.command) catch failure {
+    return match failure {
+      SyntaxError(e) => complain(1, "line {e.line}: {e.message}")
+      Refusal(refusal) => complain(1, report.refusal(refusal))
+      NoSuchKey(e) => complain(1, "{e.key} has no value")
+      NoDatabase(_) => complain(3, "there's no database in {folder}")
+      Damaged(e) => complain(3, "the database in {folder} is damaged: {e.detail}")
+      Unconfirmed(e) => complain(3, "the change may not be saved, so run it again: {e.cause}")
+      io.Error(e) => complain(3, "{e}")
+    }
+  }
+
+  io.with_stdout(add => add(output)) catch e {
+    return complain(3, "the command finished, but its output was lost: {e}")
+  }
+
+  0
+}
+
+fn run(folder: Path, command: Command) -> Text {
+  match command {
+    :submit(file) => submit(folder, io.reader_or_stdin(file?.path()).read_all())
+    :status(names) => status(folder, names)
+    :get(key) => {
+      db = store.load(folder)
+      value = db.values.get(key) else fail NoSuchKey { key }
+      "{value}\n"
+    }
+    :values(prefix) => report.values(store.load(folder), prefix else "")
+  }
+}
+
+fn submit(folder: Path, text: [u8]) -> Text {
+  transactions = script.parse(text)
+  store.create(folder)
+  db = store.change(folder, (edit db) => {
+    var applied = List<Event>()
+    for transaction in transactions { applied.append(db.submit(transaction)) }
+    applied
+  })
+
+  report.statuses(db, transactions.map(transaction => transaction.name))
+}
+
+fn status(folder: Path, names: [Text]) -> Text {
+  db = store.load(folder)
+  if names.is_empty() { return report.statuses(db, db.entries.keys()) }
+  if names.first_where(name => not db.entries.has(name)) is some(name) {
+    fail Refusal.unknown_name(name)
+  }
+
+  report.statuses(db, names)
+}
+
+fn complain(exit_code: u8, message: Str) -> u8 {
+  io.report(exit_code, "entangle: {system.unquoted_line(message)}")
+}

@@ -1,0 +1,101 @@
+// These tests run the real main on a simulated machine.
+import server/scenarios { CommandResult, check_all_or_nothing, check_concurrent, run_command }
+
+const setup = """
+  begin setup
+    set credits/ann 10
+    set credits/bob 10
+    set motto "Play on"
+  commit
+  """
+
+fn gift(name: Str, amount: Int) -> Text {
+  """
+    begin {name}
+      add credits/bob {amount}
+      add credits/ann {-amount}
+      check credits/ann >= 0
+    commit
+
+    """
+}
+
+fn with_machine(scene: fn()) { scenarios.run(main, autostart: false, scene) }
+
+fn with_lounge(scene: fn()) {
+  with_machine(() => {
+    expect submit_script(setup) == "setup: committed\n"
+    scene()
+  })
+}
+
+fn output_of(command: Str, input: Str = "") -> Text {
+  ran = run_command("db {command}", input: input)
+  expect (ran.exit_code, ran.stderr) == (0, "")
+  ran.stdout
+}
+
+fn submit_script(text: Str) -> Text { output_of("submit", text) }
+
+fn complaint(exit_code: Int, message: Str) -> CommandResult {
+  CommandResult { exit_code, stderr: "entangle: {message}\n" }
+}
+
+test "later commands see what was committed, and why a transaction aborted" with scenarios {
+  with_lounge(() => {
+    expect submit_script(gift("small", 3) + gift("large", 8))
+      == "small: committed\nlarge: aborted: credits/ann is -1, which isn't >= 0\n"
+    expect output_of("values credits/") == "credits/ann = 7\ncredits/bob = 13\n"
+    expect output_of("values") == "credits/ann = 7\ncredits/bob = 13\nmotto = Play on\n"
+    expect output_of("get motto") == "Play on\n"
+    expect output_of("status large") == "large: aborted: credits/ann is -1, which isn't >= 0\n"
+    expect output_of("status").lines().size == 3
+  })
+}
+
+test "no part of a refused script runs" with scenarios {
+  with_lounge(() => {
+    expect run_command("db submit", input: gift("a", 1) + "oops")
+      == complaint(1, "line 6: expected `begin NAME`")
+    expect run_command("db submit", input: gift("a", 1) + gift("setup", 1))
+      == complaint(1, "setup is already the name of a different transaction")
+    expect output_of("status") == "setup: committed\n"
+  })
+}
+
+test "what's missing or damaged is reported" with scenarios {
+  with_lounge(() => {
+    expect run_command("db get x") == complaint(1, "x has no value")
+    expect run_command("db status x") == complaint(1, "no transaction is named x")
+    expect run_command("db").exit_code == 2
+    expect run_command("other status") == complaint(3, "there's no database in other")
+    expect run_command("db submit x") == complaint(3, `"x": no such file or folder`)
+    scenarios.write_file("db/journal", "x")
+    expect run_command("db status")
+      == complaint(3, "the database in db is damaged: its journal has been cut short")
+  })
+}
+
+test "whatever fails, the first script is saved whole or not at all" with scenarios {
+  with_machine(() => check_all_or_nothing("db submit", setup, reads: ["db status", "db values"]))
+}
+
+test "two scripts at once act as if one ran after the other" with scenarios {
+  with_lounge(
+    () => check_concurrent(
+      "db submit",
+      "db submit",
+      reads: ["db status", "db values"],
+      first_input: gift("a", 6),
+      second_input: gift("b", 7),
+    )
+  )
+}
+
+test "a reader beside the first writer sees all of its work or none" with scenarios {
+  with_machine(() => if each(true, false) {
+    check_concurrent("db submit", "db values", reads: ["db status"], first_input: setup)
+  } else {
+    check_concurrent("db values", "db submit", reads: ["db status"], second_input: setup)
+  })
+}
