@@ -1,0 +1,78 @@
+// Gives each member of a group a different role. A member is a position in `offers`.
+
+// These members outnumber the roles that they offer between them, so no assignment exists.
+pub data Shortage { members: List<Size>, roles: List<Text> }
+
+pub spec fn is_fair(offers: [List<Text>], roles: [Text]) -> Bool {
+  roles.size <= offers.size
+    and (every member in 0..roles.size { offers[member].has(roles[member]) })
+    and every a in 0..roles.size {
+      every b in 0..a { roles[a] != roles[b] }
+    }
+}
+
+// Members pick in order, and each takes the first of their roles that's free. An earlier member
+// only moves to another of their roles if a later one would otherwise have none.
+pub fn assign(offers: [List<Text>]) -> List<Text> {
+  claim if succeeds { result.size == offers.size and is_fair(offers, result) }
+
+  var roles = List<Text>()
+  while roles.size < offers.size {
+    invariant is_fair(offers, roles)
+
+    seat_next(offers, edit roles)
+  }
+
+  roles
+}
+
+// Searches breadth first for the shortest chain of moves that frees a role for the next member.
+fn seat_next(offers: [List<Text>], edit roles: List<Text>) {
+  proved require roles.size < offers.size and is_fair(offers, roles)
+  claim if succeeds { is_fair(offers, roles) }
+
+  var members: List<Size> = [roles.size], wanted_by = Map<Text, Size>(), at = 0
+  while at < members.size {
+    invariant are_offered(offers, wanted_by)
+
+    member = members[at]
+    for role in offers[member] {
+      invariant are_offered(offers, wanted_by)
+
+      if wanted_by.has(role) { continue }
+      wanted_by[role] = member
+      holder = roles.find(role) else return make_moves(offers, edit roles, wanted_by, role)
+      members.push(holder)
+    }
+
+    at += 1
+  }
+
+  fail Shortage { members: members.sorted(), roles: wanted_by.keys().sorted() }
+}
+
+spec fn are_offered(offers: [List<Text>], wanted_by: Map<Text, Size>) -> Bool {
+  every role, member in wanted_by { member < offers.size and offers[member].has(role) }
+}
+
+// Gives the free role to whoever wanted it, which frees theirs, and so on back to the newcomer.
+fn make_moves(
+  offers: [List<Text>],
+  edit roles: List<Text>,
+  wanted_by: Map<Text, Size>,
+  first_free: Str,
+) {
+  proved require is_fair(offers, roles) and are_offered(offers, wanted_by)
+  proved require not roles.has(first_free)
+  claim is_fair(offers, roles)
+
+  var free: Text = first_free
+  while wanted_by[free] != roles.size {
+    invariant is_fair(offers, roles) and not roles.has(free)
+
+    member = wanted_by[free]
+    swap(edit roles[member], edit free)
+  }
+
+  roles.push(free)
+}
