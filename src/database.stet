@@ -3,16 +3,21 @@ import ./events { Abort, Commit, Event }
 import ./steps { Draft, Values }
 import ./transactions { Transaction }
 
-pub type Status = waiting | committed | aborted(culprit: Text, reason: Text)
+pub type Status = waiting | committed | aborted(culprit: Text, reason: Text) | canceled
 
 pub data Entry { transaction: Transaction, status: Status }
 
 pub type Database {
   pub readonly values: Values = Map(),
   pub readonly entries: Map<Text, Entry> = Map(),  // by name, in order of arrival
+  waiting: Map<(Text, Text), Text> = Map(),        // the name that waits for each game and player
 }
 
-pub type Refusal = name_in_use(name: Text) | unknown_name(name: Text)
+pub type Refusal =
+  | name_in_use(name: Text)
+  | unknown_name(name: Text)
+  | already_waiting(game: Text, player: Text, name: Text)
+  | already_finished(name: Text)
 
 pub fn Database.new() -> Database { Database {} }
 
@@ -31,11 +36,40 @@ pub fn Database.submit(edit self, transaction: Transaction) -> List<Event> {
     return []
   }
 
+  if transaction.request is some(request)
+      and @waiting.get((request.game, request.player)) is some(name) {
+    fail Refusal.already_waiting(request.game, request.player, name)
+  }
+
   arrival = Event.arrived(transaction)
   @apply(arrival)
-  outcome = @run_group([transaction.name])
+  outcome = @settle(transaction.name) else return [arrival]
   @apply(outcome)
   [arrival, outcome]
+}
+
+// Withdraws a waiting transaction. Its partners go on waiting.
+pub fn Database.cancel(edit self, name: Str) -> List<Event> {
+  claim identical(@values, old @values)
+
+  entry = @entries.get(name) else fail Refusal.unknown_name(name)
+  match entry.status {
+    :canceled => []
+    :committed | :aborted(_, _) => fail Refusal.already_finished(name)
+    :waiting => {
+      @apply(:canceled(name))
+      [:canceled(name)]
+    }
+  }
+}
+
+// Decides how a transaction that has just arrived ends. Returns none if it has to wait.
+fn Database.settle(self, name: Str) -> Event? {
+  // The steps before a request are tried now, so that nobody waits for a transaction that already
+  // can't commit. Their writes are dropped, so that a waiting transaction holds nothing.
+  alone = @run_group([name])
+  if @entry(name).transaction.request is none or alone is :aborted(_) { return alone }
+  none
 }
 
 // The members share one draft, so an abort discards the writes of those who ran before it.
@@ -62,7 +96,13 @@ pub fn Database.apply(edit self, event: Event) {
   }
 
   match event {
-    :arrived(transaction) => @entries[transaction.name] = Entry { transaction, status: :waiting }
+    :arrived(transaction) => {
+      @entries[transaction.name] = Entry { transaction, status: :waiting }
+      if transaction.request is some(request) {
+        @waiting[(request.game, request.player)] = transaction.name
+      }
+    }
+    :canceled(name) => @finish(name, :canceled)
     :committed(commit) => {
       for name in commit.group { @finish(name, :committed) }
       for write in commit.writes {
@@ -81,6 +121,9 @@ pub fn Database.apply(edit self, event: Event) {
 fn Database.finish(edit self, name: Str, take status: Status) {
   edit entry = @entry(name)
   entry.status = status
+  if entry.transaction.request is some(request) {
+    _ = @waiting.swap_remove((request.game, request.player))
+  }
 }
 
 pub fn Database.entry(self, name: Str) -> edit Entry {

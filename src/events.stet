@@ -4,7 +4,7 @@ import bytes { Bytes }
 import ./steps { Write }
 import ./transactions { Transaction }
 
-pub type Event = arrived(Transaction) | committed(Commit) | aborted(Abort)
+pub type Event = arrived(Transaction) | committed(Commit) | aborted(Abort) | canceled(name: Text)
 pub Event is Bytes { is_saved = true }
 
 // A group is a list of transactions' names.

@@ -16,6 +16,7 @@ data Options {
 
 type Command =
   | submit(script: cli.File?)  // run a script, from a file or standard input
+  | cancel(name: Text)         // withdraw a waiting transaction
   | status(names: List<Text>)  // say how these transactions stand, or all of them
   | get(key: Text)             // print a committed value
   | values(prefix: Text?)      // list the committed values, or those whose keys begin with PREFIX
@@ -51,6 +52,7 @@ fn main() -> u8 {
 fn run(folder: Path, command: Command) -> Text {
   match command {
     :submit(file) => submit(folder, io.reader_or_stdin(file?.path()).read_all())
+    :cancel(name) => report.statuses(store.change(folder, (edit db) => db.cancel(name)), [name])
     :status(names) => status(folder, names)
     :get(key) => {
       db = store.load(folder)

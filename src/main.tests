@@ -20,6 +20,21 @@ fn gift(name: Str, amount: Int) -> Text {
     """
 }
 
+// Pays 5 credits, and offers 19:00 on the given days of January.
+fn sign_up(player: Str, partners: Str, days: (Int, Int), roles: Str) -> Text {
+  """
+    begin {player}-raid
+      add credits/{player} -5
+      check credits/{player} >= 0
+      request raid for {player}
+        with {partners}
+        on 2027-01-{days.0}..2027-01-{days.1} at 19:00
+        as {roles}
+    commit
+
+    """
+}
+
 fn with_machine(scene: fn()) { scenarios.run(main, autostart: false, scene) }
 
 fn with_lounge(scene: fn()) {
@@ -50,6 +65,33 @@ test "later commands see what was committed, and why a transaction aborted" with
     expect output_of("get motto") == "Play on\n"
     expect output_of("status large") == "large: aborted: credits/ann is -1, which isn't >= 0\n"
     expect output_of("status").lines().size == 3
+  })
+}
+
+test "a transaction waits at its request, with nothing written, until it's canceled"
+    with scenarios {
+  with_lounge(() => {
+    ann = sign_up("ann", "bob", (11, 15), "tank")
+    again = ann.replace("ann-raid", "again")
+    expect submit_script(ann).starts_with("ann-raid: waiting\n")
+    expect output_of("get credits/ann") == "10\n"
+    expect run_command("db submit", input: again)
+      == complaint(1, "ann is already waiting for raid, in ann-raid")
+
+    for _ in 0..2 {
+      expect output_of("cancel ann-raid") == "ann-raid: canceled\n"
+    }
+
+    expect submit_script(again).starts_with("again: waiting\n")
+    expect run_command("db cancel setup") == complaint(1, "setup has already finished")
+    expect run_command("db cancel x") == complaint(1, "no transaction is named x")
+  })
+}
+
+test "a transaction that aborts before its request doesn't wait" with scenarios {
+  with_lounge(() => {
+    expect submit_script(sign_up("cy", "ann", (11, 15), "tank"))
+      == "cy-raid: aborted: credits/cy is -5, which isn't >= 0\n"
   })
 }
 

@@ -8,6 +8,7 @@ pub fn statuses(db: Database, names: [Text]) -> Text {
 fn status(db: Database, name: Str) -> Text {
   match db.entry(name).status {
     :waiting => "waiting"
+    :canceled => "canceled"
     :committed => "committed"
     :aborted(culprit, reason) if culprit == name => "aborted: {reason}"
     :aborted(culprit, reason) => "aborted with {culprit}: {reason}"
@@ -23,5 +24,7 @@ pub fn refusal(reason: Refusal) -> Text {
   match reason {
     :name_in_use(name) => "{name} is already the name of a different transaction"
     :unknown_name(name) => "no transaction is named {name}"
+    :already_waiting(game, player, name) => "{player} is already waiting for {game}, in {name}"
+    :already_finished(name) => "{name} has already finished"
   }
 }

@@ -1,7 +1,9 @@
 // Reads the script language, which README.md describes.
 import shlex
+import time { Date, DayNumber }
 import ./steps { Comparison, Condition, Step }
-import ./transactions { Transaction }
+import ./times { Minute, Span }
+import ./transactions { Request, Transaction }
 
 pub data SyntaxError { line: Int, message: Text }
 
@@ -38,19 +40,73 @@ fn split_lines(script: [u8]) -> Deque<Line> {
 fn parse_transaction(first: Line, edit lines: Deque<Line>) -> Transaction {
   ("begin", [word]) = (first.keyword[..], first.operands[..]) else fail first.expected("begin NAME")
   name = first.name(word)
-  var body = List<Step>()
+  var transaction = Transaction { name, steps: [] }
   while lines.pop_front() is some(line) {
     match line.keyword {
       "commit" => {
         if not line.operands.is_empty() { fail line.expected("commit") }
-        return Transaction { name, steps: body }
+        return transaction
       }
       "begin" => break
-      else => body.push(parse_step(line))
+      "request" => {
+        if transaction.request is not none { fail line.error("{name} already has a request") }
+        transaction.request = parse_request(line, edit lines)
+      }
+      "with" | "on" | "as" => fail line.error("`{line.keyword}` belongs directly below a request")
+      else => if transaction.request is none {
+        transaction.steps.push(parse_step(line))
+      } else {
+        transaction.remaining_steps.push(parse_step(line))
+      }
     }
   }
 
   fail first.error("{name} has no `commit`")
+}
+
+fn parse_request(first: Line, edit lines: Deque<Line>) -> Request {
+  [game, "for", player] = first.operands[..] else fail first.expected("request GAME for PLAYER")
+  var partners = Set<Text>(), spans = List<Span>(), roles = Set<Text>()
+  while lines.first() is some(line) {
+    match line.keyword {
+      "with" => partners.extend(line.operands.map(word => line.name(word)))
+      "on" => spans.append(parse_spans(line))
+      "as" => roles.extend(line.operands.map(word => line.name(word)))
+      else => break
+    }
+
+    _ = lines.pop_front()
+  }
+
+  if partners.is_empty() { fail first.error("the request needs `with PARTNER...`") }
+  if spans.is_empty() {
+    fail first.error("the request needs `on DAYS... at TIME...`")
+  }
+
+  if roles.is_empty() { fail first.error("the request needs `as ROLE...`") }
+  if partners.has(player) { fail first.error("{player} can't be their own partner") }
+
+  Request {
+    game: first.name(game),
+    player: first.name(player),
+    partners: partners.keys(),
+    times: spans,
+    roles: roles.keys(),
+  }
+}
+
+fn parse_spans(line: Line) -> List<Span> {
+  words = line.operands
+  at = words.find("at") else fail line.expected("on DAYS... at TIME...")
+  if at == 0 or at == words.size - 1 { fail line.expected("on DAYS... at TIME...") }
+
+  minutes = words[at + 1..].map(word => line.minute(word))
+  words[..at].flat_map(word => {
+    (first, last) = word.cut_text("..")
+    (first_day, last_day) = (line.day(first), line.day(last else first))
+    if last_day < first_day { fail line.error("`{word}` ends before it begins") }
+    minutes.map(minute => Span { first_day, last_day, minute })
+  })
 }
 
 fn parse_step(line: Line) -> Step {
@@ -90,6 +146,21 @@ fn Line.name(self, word: Str) -> Text {
 
 fn Line.integer(self, word: Str) -> Int {
   word.to_int() else fail @error("`{word}` isn't a whole number that fits in 64 bits")
+}
+
+fn Line.day(self, word: Str) -> DayNumber {
+  date = Date.parse(word) else fail @error("`{word}` isn't a date such as 2027-01-08")
+  date.day_number()
+}
+
+fn Line.minute(self, word: Str) -> Minute {
+  parse_minute(word) else fail @error("`{word}` isn't a time from 00:00 to 23:59")
+}
+
+fn parse_minute(word: Str) -> Minute? {
+  if word.size != 5 { return none }
+  clock = try time.TimeOfDay.parse("{word}:00")
+  clock.hour * 60 + clock.minute
 }
 
 fn Line.expected(self, form: Str) -> SyntaxError { @error("expected `{form}`") }

@@ -61,8 +61,59 @@ test "a mistake is reported with its line" {
     == "2: expected `exists`, `missing`, `is VALUE` or a test such as `>= 0`"
 }
 
+const with_request = """
+  begin ann-raid
+    add credits -5
+    request raid for ann
+      with bob cy bob
+      on 1970-01-01..1970-01-03 1970-01-09 at 19:00
+      as tank healer
+      on 1970-01-02 at 00:00 23:59
+    delete x
+  commit
+  """
+
+test "reads a request, and the steps on either side of it" {
+  request = Request {
+    game: "raid",
+    player: "ann",
+    partners: ["bob", "cy"],
+    times: [
+      Span { first_day: 0, last_day: 2, minute: 1140 },
+      Span { first_day: 8, last_day: 8, minute: 1140 },
+      Span { first_day: 1, last_day: 1, minute: 0 },
+      Span { first_day: 1, last_day: 1, minute: 1439 },
+    ],
+    roles: ["tank", "healer"],
+  }
+
+  (before, after) = (Step.add("credits", -5), Step.delete("x"))
+  expect parse(with_request)
+    == [Transaction { name: "ann-raid", steps: [before], request, remaining_steps: [after] }]
+}
+
+fn complaint_after(right: Str, wrong: Str) -> Text? {
+  complaint(with_request.replace(right, wrong))
+}
+
+test "a mistake in a request is reported with its line" {
+  expect complaint_after("for ann", "ann") == "3: expected `request GAME for PLAYER`"
+  expect complaint_after("cy", "ann") == "3: ann can't be their own partner"
+  expect complaint_after("bob cy bob", "") == "3: the request needs `with PARTNER...`"
+  expect complaint_after("on ", "# ") == "3: the request needs `on DAYS... at TIME...`"
+  expect complaint_after("as ", "# ") == "3: the request needs `as ROLE...`"
+  expect complaint_after(each("at 19:00", "19:00"), "") == "5: expected `on DAYS... at TIME...`"
+  expect complaint_after("01-09", "02-29") == "5: `1970-02-29` isn't a date such as 2027-01-08"
+  expect complaint_after("01-01", "01-04") == "5: `1970-01-04..1970-01-03` ends before it begins"
+  expect complaint_after("delete x", "request raid for bob") == "8: ann-raid already has a request"
+  expect complaint_after("add credits -5", "as bard") == "2: `as` belongs directly below a request"
+  for wrong in ["24:00", "19:60", "7pm", "9:00", "19:00:30"] {
+    expect complaint_after("19:00", wrong) == "5: `{wrong}` isn't a time from 00:00 to 23:59"
+  }
+}
+
 test "a damaged script is read or refused, and never panics" (position: u16, new_byte: u8?) {
-  var script = copy every_step.bytes
+  var script = concat([every_step, "\n", with_request])
   index = Int(position) % script.size
   if new_byte is some(byte) { script[index] = byte } else { script.truncate(index) }
   _ = complaint(script)
