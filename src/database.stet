@@ -1,16 +1,25 @@
 // The engine's state, and what it decides when a transaction arrives. It uses no files.
 import ./events { Abort, Commit, Event }
+import ./matching { Bookings, Match, Member, Team }
 import ./steps { Draft, Values }
-import ./transactions { Transaction }
+import ./times { Time }
+import ./transactions { Request, Transaction }
 
-pub type Status = waiting | committed | aborted(culprit: Text, reason: Text) | canceled
+pub type Status =
+  | waiting
+  | committed      // with no request
+  | on_team(Size)  // committed, as a member of the team at this position in `teams`
+  | aborted(culprit: Text, reason: Text)
+  | canceled
 
-pub data Entry { transaction: Transaction, status: Status }
+pub data Entry { transaction: Transaction, arrival: Size, status: Status }
 
 pub type Database {
   pub readonly values: Values = Map(),
   pub readonly entries: Map<Text, Entry> = Map(),  // by name, in order of arrival
   waiting: Map<(Text, Text), Text> = Map(),        // the name that waits for each game and player
+  pub readonly teams: List<Team> = [],
+  bookings: Bookings = Map(),
 }
 
 pub type Refusal =
@@ -55,7 +64,7 @@ pub fn Database.cancel(edit self, name: Str) -> List<Event> {
   entry = @entries.get(name) else fail Refusal.unknown_name(name)
   match entry.status {
     :canceled => []
-    :committed | :aborted(_, _) => fail Refusal.already_finished(name)
+    :committed | :on_team(_) | :aborted(_, _) => fail Refusal.already_finished(name)
     :waiting => {
       @apply(:canceled(name))
       [:canceled(name)]
@@ -64,26 +73,97 @@ pub fn Database.cancel(edit self, name: Str) -> List<Event> {
 }
 
 // Decides how a transaction that has just arrived ends. Returns none if it has to wait.
+//
+// No other group needs another look. Only an arrival can complete a group, and only its own.
 fn Database.settle(self, name: Str) -> Event? {
-  // The steps before a request are tried now, so that nobody waits for a transaction that already
-  // can't commit. Their writes are dropped, so that a waiting transaction holds nothing.
-  alone = @run_group([name])
-  if @entry(name).transaction.request is none or alone is :aborted(_) { return alone }
-  none
-}
+  // A transaction with a request only ever commits on a team.
+  claim if result is some(:committed(commit)) and commit.team is none {
+    commit.group == [name] and @entries[name].transaction.request is none
+  }
 
-// The members share one draft, so an abort discards the writes of those who ran before it.
-fn Database.run_group(self, group: [Text]) -> Event {
-  var draft = Draft(@values)
-  for name in group {
-    for step in @entry(name).transaction.steps {
-      draft.run(step) catch e {
-        return :aborted(Abort { group, culprit: name, reason: e.reason })
+  // Whoever commits on a team has a seat there, with all that their own request asked for.
+  claim if result is some(:committed(commit)) and commit.team is some(team) {
+    commit.group == team.seats.map(seat => seat.transaction)
+      and matching.has_distinct_roles(team)
+      and every seat in team.seats {
+        @request_of(seat.transaction) is some(request)
+          and matching.meets(team, seat, request, @bookings)
+      }
+  }
+
+  // No earlier time suits them all.
+  claim if result is some(:committed(commit)) and commit.team is some(team) {
+    every other: Time {
+      not other.is_before(team.time) or any seat in team.seats {
+        @request_of(seat.transaction) is some(request)
+          and not matching.suits(request, @bookings, other)
       }
     }
   }
 
-  :committed(Commit { group, writes: draft.writes() })
+  // The steps before a request are tried now, so that nobody waits for a transaction that already
+  // can't commit. Their writes are dropped, so that a waiting transaction holds nothing.
+  alone = @run_alone(name)
+  request = @entry(name).transaction.request else return alone
+  if alone is :aborted(_) { return alone }
+
+  :ready(team) = @match_for(request) else return none
+  @run_team(team)
+}
+
+spec fn Database.request_of(self, name: Str) -> Request? {
+  try @entries.get(name)?.transaction.request
+}
+
+// The request has to be waiting.
+pub fn Database.match_for(self, asker: Request) -> Match {
+  group = @gather(asker).map(name => Member { transaction: name, request: @request(name) })
+  matching.match_group(group, asker, @bookings)
+}
+
+// Follows partners from the asker, and returns the waiting transactions that it finds, oldest
+// first.
+fn Database.gather(self, asker: Request) -> List<Text> {
+  var names = List<Text>(), seen = Set.of([asker.player]), players: List<Text> = [asker.player]
+  while players.pop() is some(player) {
+    name = @waiting.get((asker.game, player)) else continue
+    names.push(name)
+    for partner in @request(name).partners {
+      if seen.add(partner) { players.push(partner) }
+    }
+  }
+
+  names.sorted_by(name => @entry(name).arrival)
+}
+
+fn Database.run_alone(self, name: Str) -> Event {
+  var draft = Draft(@values)
+  group: List<Text> = [name]
+  for step in @entry(name).transaction.steps {
+    draft.run(step) catch e {
+      return :aborted(Abort { group, culprit: name, reason: e.reason })
+    }
+  }
+
+  :committed(Commit { group, writes: draft.writes(), team: none })
+}
+
+// The members share one draft, so an abort discards the writes of those who ran before it. Each
+// runs from its first step, since what it saw before it paused may have changed.
+fn Database.run_team(self, team: Team) -> Event {
+  var draft = Draft(@values)
+  group: List<Text> = team.seats.map(seat => seat.transaction)
+  for seat in team.seats {
+    transaction = @entry(seat.transaction).transaction
+    remaining = transaction.remaining_steps.map(step => step.filled_in("{team.time}", seat.role))
+    for step in transaction.steps + remaining {
+      draft.run(step) catch e {
+        return :aborted(Abort { group, culprit: seat.transaction, reason: e.reason })
+      }
+    }
+  }
+
+  :committed(Commit { group, writes: draft.writes(), team })
 }
 
 // Every change goes through here, whether it's new or is replayed from the journal.
@@ -97,14 +177,15 @@ pub fn Database.apply(edit self, event: Event) {
 
   match event {
     :arrived(transaction) => {
-      @entries[transaction.name] = Entry { transaction, status: :waiting }
+      @entries[transaction.name] = Entry { transaction, arrival: @entries.size, status: :waiting }
       if transaction.request is some(request) {
         @waiting[(request.game, request.player)] = transaction.name
       }
     }
     :canceled(name) => @finish(name, :canceled)
     :committed(commit) => {
-      for name in commit.group { @finish(name, :committed) }
+      status = if commit.team is some(team) { @add_team(team) } else { Status.committed }
+      for name in commit.group { @finish(name, status) }
       for write in commit.writes {
         match write.value {
           some(value) => @values[write.key] = value
@@ -118,6 +199,12 @@ pub fn Database.apply(edit self, event: Event) {
   }
 }
 
+fn Database.add_team(edit self, team: Team) -> Status {
+  for seat in team.seats { @bookings.get_or_insert(seat.player, Set()).add(team.time) }
+  @teams.push(team)
+  :on_team(@teams.size - 1)
+}
+
 fn Database.finish(edit self, name: Str, take status: Status) {
   edit entry = @entry(name)
   entry.status = status
@@ -128,4 +215,8 @@ fn Database.finish(edit self, name: Str, take status: Status) {
 
 pub fn Database.entry(self, name: Str) -> edit Entry {
   @entries.get(name) else panic("a transaction is only named after it has arrived")
+}
+
+pub fn Database.request(self, name: Str) -> read Request {
+  @entry(name).transaction.request else panic("only a transaction with a request waits")
 }

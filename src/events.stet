@@ -1,6 +1,7 @@
 // Everything that can happen to a database. Events hold decisions and not commands, so replaying
 // them runs no steps, and gives the same state even if a later release would decide differently.
 import bytes { Bytes }
+import ./matching { Team }
 import ./steps { Write }
 import ./transactions { Transaction }
 
@@ -8,5 +9,5 @@ pub type Event = arrived(Transaction) | committed(Commit) | aborted(Abort) | can
 pub Event is Bytes { is_saved = true }
 
 // A group is a list of transactions' names.
-pub data Commit { group: List<Text>, writes: List<Write> }
+pub data Commit { group: List<Text>, writes: List<Write>, team: Team? }
 pub data Abort { group: List<Text>, culprit: Text, reason: Text }

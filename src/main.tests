@@ -30,6 +30,8 @@ fn sign_up(player: Str, partners: Str, days: (Int, Int), roles: Str) -> Text {
         with {partners}
         on 2027-01-{days.0}..2027-01-{days.1} at 19:00
         as {roles}
+      set plays/{player}/$time $role
+      add seats/$time 1
     commit
 
     """
@@ -92,6 +94,52 @@ test "a transaction that aborts before its request doesn't wait" with scenarios 
   with_lounge(() => {
     expect submit_script(sign_up("cy", "ann", (11, 15), "tank"))
       == "cy-raid: aborted: credits/cy is -5, which isn't >= 0\n"
+  })
+}
+
+test "partners commit together, each seeing the writes of those who came first" with scenarios {
+  with_lounge(() => {
+    _ = submit_script(sign_up("ann", "bob", (11, 15), "tank healer"))
+    _ = submit_script(sign_up("bob", "ann", (13, 20), "tank"))
+    expect output_of("status ann-raid bob-raid") == """
+      ann-raid: committed on team 1, as healer at 2027-01-13T19:00
+      bob-raid: committed on team 1, as tank at 2027-01-13T19:00
+
+      """
+    expect output_of("values") == """
+      credits/ann = 5
+      credits/bob = 5
+      motto = Play on
+      plays/ann/2027-01-13T19:00 = healer
+      plays/bob/2027-01-13T19:00 = tank
+      seats/2027-01-13T19:00 = 2
+
+      """
+  })
+}
+
+test "if either partner aborts after matching, neither one's writes commit" with scenarios {
+  with_lounge(() => {
+    before = output_of("values")
+    (culprit, partner) = each(("ann", "bob"), ("bob", "ann"))
+    both = sign_up("ann", "bob", (11, 15), "tank") + sign_up("bob", "ann", (11, 15), "bard")
+    _ = submit_script(both.replace("set plays/{culprit}/$time $role", "abort 'ill at $time'"))
+    expect output_of("values") == before
+    expect output_of("status {culprit}-raid {partner}-raid") == """
+      {culprit}-raid: aborted: ill at 2027-01-11T19:00
+      {partner}-raid: aborted with {culprit}-raid: ill at 2027-01-11T19:00
+
+      """
+  })
+}
+
+test "credits that were spent during the wait aren't spent again" with scenarios {
+  with_lounge(() => {
+    _ = submit_script(sign_up("ann", "bob", (11, 15), "tank") + gift("spend", 8))
+    _ = submit_script(sign_up("bob", "ann", (11, 15), "bard"))
+    expect output_of("status ann-raid")
+      == "ann-raid: aborted: credits/ann is -3, which isn't >= 0\n"
+    expect output_of("values credits") == "credits/ann = 2\ncredits/bob = 18\n"
   })
 }
 

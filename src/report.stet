@@ -10,6 +10,12 @@ fn status(db: Database, name: Str) -> Text {
     :waiting => "waiting"
     :canceled => "canceled"
     :committed => "committed"
+    :on_team(at) => {
+      team = db.teams[at]
+      seat =
+        team.seats.first_where(seat => seat.transaction == name) else panic("a member has a seat")
+      "committed on team {at + 1}, as {seat.role} at {team.time}"
+    }
     :aborted(culprit, reason) if culprit == name => "aborted: {reason}"
     :aborted(culprit, reason) => "aborted with {culprit}: {reason}"
   }

@@ -53,10 +53,15 @@ fn parse_transaction(first: Line, edit lines: Deque<Line>) -> Transaction {
         transaction.request = parse_request(line, edit lines)
       }
       "with" | "on" | "as" => fail line.error("`{line.keyword}` belongs directly below a request")
-      else => if transaction.request is none {
-        transaction.steps.push(parse_step(line))
-      } else {
-        transaction.remaining_steps.push(parse_step(line))
+      else => {
+        step = parse_step(line)
+        is_after_request = transaction.request is not none
+        check_variables(line, is_after_request)
+        if is_after_request {
+          transaction.remaining_steps.push(step)
+        } else {
+          transaction.steps.push(step)
+        }
       }
     }
   }
@@ -122,6 +127,22 @@ fn parse_step(line: Line) -> Step {
     ("abort", [reason]) => :abort(reason)
     ("abort", _) => fail line.expected("abort \"REASON\"")
     else => fail line.error("`{line.keyword}` isn't a step")
+  }
+}
+
+// A $ with no letter after it, as in $5, is ordinary text.
+fn check_variables(line: Line, is_after_request: Bool) {
+  for word in line.operands {
+    for rest in word.split('$').list()[1..] {
+      variable = rest[..rest.bytes.find_where(byte => not byte.is_letter()) else rest.size]
+      match variable {
+        "" => {}
+        "time" | "role" => if not is_after_request {
+          fail line.error("${variable} only has a value after a request")
+        }
+        else => fail line.error("${variable} isn't $time or $role")
+      }
+    }
   }
 }
 

@@ -112,6 +112,12 @@ test "a mistake in a request is reported with its line" {
   }
 }
 
+test "only $time and $role are variables, and only after the request" {
+  expect complaint_after("delete x", "set x/$time/$role $5") is none
+  expect complaint_after("delete x", "delete $times") == "8: $times isn't $time or $role"
+  expect complaint_after("credits", "$role") == "2: $role only has a value after a request"
+}
+
 test "a damaged script is read or refused, and never panics" (position: u16, new_byte: u8?) {
   var script = concat([every_step, "\n", with_request])
   index = Int(position) % script.size

@@ -29,6 +29,23 @@ fn Comparison.holds(self, left: Int, right: Int) -> Bool {
   }
 }
 
+// Puts the values that the group agreed on in place of $time and $role.
+pub fn Step.filled_in(self, time: Str, role: Str) -> Step {
+  match self {
+    :set(key, value) => :set(fill(key, time, role), fill(value, time, role))
+    :add(key, amount) => :add(fill(key, time, role), amount)
+    :delete(key) => :delete(fill(key, time, role))
+    :check(key, :equals(value)) => :check(fill(key, time, role), :equals(fill(value, time, role)))
+    :check(key, condition) => :check(fill(key, time, role), condition)
+    :abort(reason) => :abort(fill(reason, time, role))
+  }
+}
+
+// The role goes in last, since its name may have a $ in it.
+fn fill(text: Str, time: Str, role: Str) -> Text {
+  text.replace("$time", time).replace("$role", role)
+}
+
 pub type Values = Map<Text, Text>
 
 // A write with no value deletes its key.

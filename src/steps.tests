@@ -31,6 +31,26 @@ test "a step that can't go on says why" {
     == "adding 9223372036854775807 to credits would overflow"
 }
 
+test "the agreed values go into every key and text" {
+  written: List<Step> = [
+    :set("$time/$role", "$role $5"),
+    :add("$time", 1),
+    :delete("$role"),
+    :check("$time", :equals("$role")),
+    :check("$time", :missing),
+    :abort("not $role"),
+  ]
+
+  expect written.map(step => step.filled_in("noon", "x$time")) == [
+    :set("noon/x$time", "x$time $5"),
+    :add("noon", 1),
+    :delete("x$time"),
+    :check("noon", :equals("x$time")),
+    :check("noon", :missing),
+    :abort("not x$time"),
+  ]
+}
+
 test "each comparison, below its limit, at it and above it" {
   passing = Comparison.all.map(comparison => {
     limits = [4, 5, 6].filter(limit => {

@@ -1,9 +1,11 @@
 // Starting times by the lounge's own clock, and the earliest one that suits several players.
+import bytes { Bytes }
 import time { Date, DayNumber }
 
 pub type Minute = Int where 0 <= it < 24 * 60  // since midnight
 
 pub data Time { day: DayNumber, minute: Minute }
+pub Time is Bytes
 
 pub fn Time.is_before(self, other: Time) -> Bool {
   @day < other.day or (@day == other.day and @minute < other.minute)
