@@ -17,6 +17,8 @@ data Options {
 type Command =
   | submit(script: cli.File?)  // run a script, from a file or standard input
   | cancel(name: Text)         // withdraw a waiting transaction
+  | teams                      // list the teams that have formed
+  | waiting                    // list the waiting transactions, and their unmet conditions
   | status(names: List<Text>)  // say how these transactions stand, or all of them
   | get(key: Text)             // print a committed value
   | values(prefix: Text?)      // list the committed values, or those whose keys begin with PREFIX
@@ -53,6 +55,8 @@ fn run(folder: Path, command: Command) -> Text {
   match command {
     :submit(file) => submit(folder, io.reader_or_stdin(file?.path()).read_all())
     :cancel(name) => report.statuses(store.change(folder, (edit db) => db.cancel(name)), [name])
+    :teams => report.teams(store.load(folder))
+    :waiting => report.waiting(store.load(folder))
     :status(names) => status(folder, names)
     :get(key) => {
       db = store.load(folder)
@@ -66,13 +70,13 @@ fn run(folder: Path, command: Command) -> Text {
 fn submit(folder: Path, text: [u8]) -> Text {
   transactions = script.parse(text)
   store.create(folder)
+  var applied = List<Event>()
   db = store.change(folder, (edit db) => {
-    var applied = List<Event>()
     for transaction in transactions { applied.append(db.submit(transaction)) }
     applied
   })
 
-  report.statuses(db, transactions.map(transaction => transaction.name))
+  report.submission(db, transactions, applied)
 }
 
 fn status(folder: Path, names: [Text]) -> Text {

@@ -143,6 +143,67 @@ test "credits that were spent during the wait aren't spent again" with scenarios
   })
 }
 
+test "the last friend to arrive forms the team, and everyone is told" with scenarios {
+  with_lounge(() => {
+    expect submit_script(sign_up("ann", "bob cy", (11, 15), "tank healer"))
+      == "ann-raid: waiting\n  no request for raid is waiting from bob or cy\n"
+    expect submit_script(sign_up("bob", "ann", (12, 20), "tank"))
+      == "bob-raid: waiting\n  no request for raid is waiting from cy\n"
+    expect output_of("teams") == ""
+
+    expect submit_script(sign_up("cy", "bob", (14, 20), "bard").replace("-5", "0")) == """
+      ann-raid: committed on team 1, as healer at 2027-01-14T19:00
+      bob-raid: committed on team 1, as tank at 2027-01-14T19:00
+      cy-raid: committed on team 1, as bard at 2027-01-14T19:00
+
+      """
+    expect output_of("teams")
+      == "team 1 plays raid at 2027-01-14T19:00: ann as healer, bob as tank, cy as bard\n"
+    expect output_of("waiting") == ""
+  })
+}
+
+test "a waiting transaction says which of its conditions are unmet" with scenarios {
+  with_lounge(() => {
+    script = sign_up("ann", "bob", (11, 12), "tank")
+      + sign_up("bob", "ann", (13, 14), "tank")
+      + sign_up("cy", "ann", (11, 14), "bard")
+    _ = submit_script(script.replace("-5", "0"))
+    expect output_of("waiting") == """
+      ann-raid: waiting
+        ann and bob have no free time in common
+        ann and bob need a role each, but offer only tank
+      bob-raid: waiting
+        ann and bob have no free time in common
+        ann and bob need a role each, but offer only tank
+      cy-raid: waiting
+        cy isn't asked for by ann or bob
+        ann, bob and cy have no free time in common
+        ann and bob need a role each, but offer only tank
+
+      """
+  })
+}
+
+test "a player isn't given a second team at the same time" with scenarios {
+  with_lounge(() => {
+    raid = sign_up("ann", "bob", (11, 12), "tank") + sign_up("bob", "ann", (11, 12), "bard")
+    _ = submit_script(sign_up("ann", "cy", (11, 12), "white").replace("raid", "chess"))
+    _ = submit_script(raid + raid.replace("raid", "quest"))
+    expect output_of("teams") == """
+      team 1 plays raid at 2027-01-11T19:00: ann as tank, bob as bard
+      team 2 plays quest at 2027-01-12T19:00: ann as tank, bob as bard
+
+      """
+    expect output_of("waiting") == """
+      ann-chess: waiting
+        no request for chess is waiting from cy
+        ann already has a team at every time offered
+
+      """
+  })
+}
+
 test "no part of a refused script runs" with scenarios {
   with_lounge(() => {
     expect run_command("db submit", input: gift("a", 1) + "oops")

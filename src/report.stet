@@ -1,5 +1,26 @@
 // The text that the commands print.
 import ./database { Database, Refusal }
+import ./events { Event }
+import ./matching { Unmet }
+import ./transactions { Request, Transaction }
+
+// Says how the script's transactions stand, and any earlier ones that ended along with them.
+pub fn submission(db: Database, script: [Transaction], applied: [Event]) -> Text {
+  var names = Set.of(script.map(transaction => transaction.name))
+  for event in applied {
+    match event {
+      :committed(commit) => names.extend(commit.group)
+      :aborted(abort) => names.extend(abort.group)
+      :arrived(_) | :canceled(_) => {}
+    }
+  }
+
+  statuses(db, names.keys().sorted_by(name => db.entry(name).arrival))
+}
+
+pub fn waiting(db: Database) -> Text {
+  statuses(db, db.entries.keys().filter(name => db.entry(name).status is :waiting))
+}
 
 pub fn statuses(db: Database, names: [Text]) -> Text {
   names.map(name => "{name}: {status(db, name)}\n").join("")
@@ -7,7 +28,11 @@ pub fn statuses(db: Database, names: [Text]) -> Text {
 
 fn status(db: Database, name: Str) -> Text {
   match db.entry(name).status {
-    :waiting => "waiting"
+    :waiting => {
+      request = db.request(name)
+      :unmet(conditions) = db.match_for(request) else panic("a group that can play doesn't wait")
+      "waiting" + conditions.map(condition => "\n  {explain(condition, request)}").join("")
+    }
     :canceled => "canceled"
     :committed => "committed"
     :on_team(at) => {
@@ -19,6 +44,33 @@ fn status(db: Database, name: Str) -> Text {
     :aborted(culprit, reason) if culprit == name => "aborted: {reason}"
     :aborted(culprit, reason) => "aborted with {culprit}: {reason}"
   }
+}
+
+fn explain(condition: Unmet, request: Request) -> Text {
+  match condition {
+    :absent(players) => "no request for {request.game} is waiting from {listed(players, "or")}"
+    :uninvited(players) => "{request.player} isn't asked for by {listed(players, "or")}"
+    :no_shared_time([player]) => "{player} already has a team at every time offered"
+    :no_shared_time(players) => "{listed(players, "and")} have no free time in common"
+    :too_few_roles(players, roles) =>
+      "{listed(players, "and")} need a role each, but offer only {listed(roles, "and")}"
+  }
+}
+
+// As in "ann, bob and cy".
+fn listed(words: [Text], conjunction: Str) -> Text {
+  if words.size <= 1 { return words.join("") }
+  "{words[..words.size - 1].join(", ")} {conjunction} {words[words.size - 1]}"
+}
+
+pub fn teams(db: Database) -> Text {
+  var text = ""
+  for at, team in db.teams {
+    seats = team.seats.map(seat => "{seat.player} as {seat.role}")
+    text.add("team {at + 1} plays {team.game} at {team.time}: {seats.join(", ")}\n")
+  }
+
+  text
 }
 
 pub fn values(db: Database, prefix: Str) -> Text {
