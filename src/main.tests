@@ -250,3 +250,51 @@ test "a reader beside the first writer sees all of its work or none" with scenar
     check_concurrent("db values", "db submit", reads: ["db status"], second_input: setup)
   })
 }
+
+const whole_state: List<Text> = ["db status", "db teams", "db values"]
+
+// Ann is waiting for Bob, whose script is passed to the scene.
+fn with_ann_waiting(scene: fn(Text)) {
+  with_lounge(() => {
+    _ = submit_script(sign_up("ann", "bob", (11, 15), "tank"))
+    scene(sign_up("bob", "ann", (13, 20), "bard"))
+  })
+}
+
+test "whatever fails, a group commits whole or goes on waiting" with scenarios {
+  with_ann_waiting(bob => check_all_or_nothing("db submit", bob, reads: whole_state))
+}
+
+test "whatever fails, a group aborts whole or goes on waiting" with scenarios {
+  with_ann_waiting(bob => {
+    check_all_or_nothing(
+      "db submit",
+      bob.replace("add seats/$time 1", "abort ill"),
+      reads: whole_state,
+    )
+  })
+}
+
+test "whatever fails, a request is canceled or goes on waiting" with scenarios {
+  with_ann_waiting(_ => check_all_or_nothing("db cancel ann-raid", reads: whole_state))
+}
+
+test "two friends who sign up at once find each other" with scenarios {
+  with_lounge(
+    () => check_concurrent(
+      "db submit",
+      "db submit",
+      reads: whole_state,
+      first_input: sign_up("ann", "bob", (11, 15), "tank bard"),
+      second_input: sign_up("bob", "ann", (13, 20), "tank bard"),
+    )
+  )
+}
+
+test "a cancel beside the last friend's arrival either wins or is refused" with scenarios {
+  with_ann_waiting(bob => if each(true, false) {
+    check_concurrent("db submit", "db cancel ann-raid", reads: whole_state, first_input: bob)
+  } else {
+    check_concurrent("db cancel ann-raid", "db submit", reads: whole_state, second_input: bob)
+  })
+}
