@@ -21,6 +21,10 @@ pub type Database {
   pub readonly teams: List<Team> = [],
   bookings: Bookings = Map(),
 }
+  // The bookings leave out no team.
+  claim every team in @teams {
+    every seat in team.seats { matching.is_booked(@bookings, seat.player, team.time) }
+  }
 
 pub type Refusal =
   | name_in_use(name: Text)
@@ -32,11 +36,15 @@ pub fn Database.new() -> Database { Database {} }
 
 // Returns the events that it applied. They have to be saved together.
 pub fn Database.submit(edit self, transaction: Transaction) -> List<Event> {
-  // If any step aborts, no write commits.
+  // If any step aborts, no write commits, either now or when the events are replayed.
   claim if Draft.run failed _ { identical(@values, old @values) }
+  claim if succeeds and Draft.run failed _ {
+    every event in result { event is not :committed(_) }
+  }
 
   // A transaction that's sent again does nothing.
   claim if (old @entries).has(transaction.name) { identical(self, old self) }
+  claim if succeeds and (old @entries).has(transaction.name) { result.is_empty() }
   claim if succeeds { @entries.has(transaction.name) }
   claim if fails { identical(self, old self) }
 
@@ -89,6 +97,15 @@ fn Database.settle(self, name: Str) -> Event? {
         @request_of(seat.transaction) is some(request)
           and matching.meets(team, seat, request, @bookings)
       }
+  }
+
+  // Nobody is put on two teams at the same time.
+  claim if result is some(:committed(commit)) and commit.team is some(team) {
+    every earlier in @teams {
+      earlier.time != team.time or every seat in team.seats {
+        every other in earlier.seats { other.player != seat.player }
+      }
+    }
   }
 
   // No earlier time suits them all.
@@ -200,7 +217,7 @@ pub fn Database.apply(edit self, event: Event) {
 }
 
 fn Database.add_team(edit self, team: Team) -> Status {
-  for seat in team.seats { @bookings.get_or_insert(seat.player, Set()).add(team.time) }
+  matching.book(edit @bookings, team)
   @teams.push(team)
   :on_team(@teams.size - 1)
 }

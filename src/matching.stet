@@ -53,6 +53,26 @@ pub spec fn has_distinct_roles(team: Team) -> Bool {
   }
 }
 
+pub fn book(edit bookings: Bookings, team: Team) {
+  claim every seat in team.seats { is_booked(bookings, seat.player, team.time) }
+  claim keeps_all(old bookings, bookings)
+
+  for at, seat in team.seats {
+    invariant every done in team.seats[..at] { is_booked(bookings, done.player, team.time) }
+    invariant keeps_all(old bookings, bookings)
+
+    bookings.get_or_insert(seat.player, Set()).add(team.time)
+  }
+}
+
+pub spec fn keeps_all(before: Bookings, after: Bookings) -> Bool {
+  every player: Text {
+    every start: Time {
+      not is_booked(before, player, start) or is_booked(after, player, start)
+    }
+  }
+}
+
 // The group is the asker and whoever can be reached from them by following partners, as far as
 // those are waiting. Earlier members pick their roles first.
 pub fn match_group(group: [Member], asker: Request, bookings: Bookings) -> Match {
