@@ -24,3 +24,26 @@
 5. I'm never on two teams at the same time, and nobody on my team has my role.
 6. A kill loses no team and no waiting request that was reported, and never leaves half a group.
 7. Sending my transaction again never runs it twice.
+
+## Other rules
+
+- Times are the lounge's own, with no zone. The engine never reads the clock, so a request doesn't
+  expire, and a past time is chosen if it's the earliest that everyone offered.
+- The steps before a request are also tried when it arrives. If they abort, the transaction aborts
+  alone, and its partners go on waiting.
+- An abort or a cancel is final. To try again, send a transaction with a new name.
+- Members pick roles in order of arrival, each taking the first of theirs that's free. An earlier
+  member is moved to another of their roles only if a later one would otherwise have none.
+- Unmet conditions are worked out from the saved requests at each report. Times and roles are judged
+  among the partners who are already waiting.
+- A syntax error, a name that's reused for different contents, or a second waiting request from one
+  player for one game refuses the whole script. Layout and comments don't count as contents.
+- Names, roles and keys are single words, and are compared exactly, so `Ann` isn't `ann`. No word
+  may have a control character.
+- In a step, a `$` before a letter has to begin `$time` or `$role`, even in quotes.
+- Numbers have 64 bits. A sum that overflows aborts, as does arithmetic on a value that's no number.
+- Players aren't authenticated. Whoever can write to the folder can sign up or cancel for anyone.
+- A report can show another command's change just before it's durable. A kill can't undo that
+  change, but a power cut before that command has finished can.
+- Nothing is ever removed from the journal, and damage is never repaired. To back up a database that's
+  in use, copy `head` first, and then `journal`.
