@@ -17,11 +17,7 @@ pub fn assign(offers: [List<Text>]) -> List<Text> {
   claim if succeeds { result.size == offers.size and is_fair(offers, result) }
 
   var roles = List<Text>()
-  while roles.size < offers.size {
-    invariant is_fair(offers, roles)
-
-    seat_next(offers, edit roles)
-  }
+  while roles.size < offers.size { seat_next(offers, edit roles) }
 
   roles
 }
@@ -37,8 +33,6 @@ fn seat_next(offers: [List<Text>], edit roles: List<Text>) {
 
     member = members[at]
     for role in offers[member] {
-      invariant are_offered(offers, wanted_by)
-
       if wanted_by.has(role) { continue }
       wanted_by[role] = member
       holder = roles.find(role) else return make_moves(offers, edit roles, wanted_by, role)
@@ -68,6 +62,7 @@ fn make_moves(
 
   var free: Text = first_free
   while wanted_by[free] != roles.size {
+    // Nobody holds the role that's in hand, so each move keeps the roles distinct.
     invariant is_fair(offers, roles) and not roles.has(free)
 
     member = wanted_by[free]

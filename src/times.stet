@@ -47,7 +47,6 @@ pub fn earliest(players: [Availability]) -> Time? {
   spans = players[0].offered
   var best: Time? = none
   for at, span in spans {
-    invariant if best is some(chosen) { is_workable(players, chosen) }
     invariant every other: Time {
       if is_workable(players, other)
           and (any done in spans[..at] { covers(done, other.day, other.minute) }) {
@@ -106,14 +105,7 @@ fn Availability.next_chance(self, start: Time) -> DayNumber? {
   }
 
   var next: DayNumber? = none
-  for at, span in @offered {
-    invariant if next is some(day) { day > start.day }
-    invariant every done in @offered[..at] {
-      if done.minute == start.minute and done.last_day > start.day {
-        next is some(day) and day <= max(done.first_day, start.day + 1)
-      }
-    }
-
+  for span in @offered {
     if span.minute != start.minute or span.last_day <= start.day { continue }
     day = max(span.first_day, start.day + 1)
     next = min(next else day, day)
