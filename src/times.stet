@@ -8,6 +8,9 @@ pub data Time { day: DayNumber, minute: Minute }
 pub Time is Bytes
 
 pub fn Time.is_before(self, other: Time) -> Bool {
+  // The claims about the earliest time rely on this order, so it's stated a second way.
+  claim result == (@day * 1440 + @minute < other.day * 1440 + other.minute)
+
   @day < other.day or (@day == other.day and @minute < other.minute)
 }
 
