@@ -29,6 +29,64 @@ test "a transaction that's sent again isn't run again, and its name can't be reu
   expect database.values == Map.of_pairs([("x", "1")])
 }
 
+const ann_raid = """
+  begin a
+    add x 1
+    request raid for ann
+      with bob
+      on 2027-01-11..2027-01-12 at 19:00
+      as tank bard
+    add y 1
+  commit
+
+  """
+
+const bob_raid = """
+  begin b
+    request raid for bob
+      with ann
+      on 2027-01-11 at 19:00
+      as tank
+  commit
+
+  """
+
+test "a name is refused if any part of its transaction differs, however that one stands" {
+  var database = Database()
+  _ = database.run(ann_raid + each("", bob_raid, bob_raid.replace("commit", "abort ill\ncommit")))
+  before = copy database
+  (part, other) = each(
+    ("add x 1", "add x 2"),
+    ("raid", "chess"),
+    ("for ann", "for cy"),
+    ("with bob", "with bob cy"),
+    ("01-11", "01-10"),
+    ("01-12", "01-13"),
+    ("19:00", "19:01"),
+    ("tank bard", "tank"),
+    ("tank bard", "bard tank"),
+    ("add y 1", "add y 2"),
+    ("add y 1", ""),
+  )
+
+  expect database.run(ann_raid.replace(part, other)) fails :name_in_use("a")
+  expect database.run("begin a\nadd x 1\ncommit") fails :name_in_use("a")
+  expect database.run(ann_raid).is_empty()
+  expect database == before
+}
+
+test "a request that has aborted is never matched again, and its player can sign up anew" {
+  var database = Database()
+  bob = bob_raid.replace("commit", "abort ill\ncommit")  // It has no steps before its request.
+  _ = database.run(ann_raid + bob + ann_raid.replace("begin a", "begin again"))
+  expect database.entry("b").status == :aborted("b", "ill")
+  expect database.entry("again").status == :waiting
+
+  _ = database.run(bob_raid.replace("begin b", "begin better"))
+  expect database.teams.map(team => team.seats.map(seat => seat.transaction).join(" ")).join(", ")
+    == "again better"
+}
+
 test "replaying the events gives the same state" {
   var database = Database(), replayed = Database()
   for event in database.run("begin a\nadd x 1\ncommit\nbegin b\nabort no\ncommit") {

@@ -133,6 +133,14 @@ test "if either partner aborts after matching, neither one's writes commit" with
   })
 }
 
+test "a partner who was already waiting is reported when the group aborts" with scenarios {
+  with_lounge(() => {
+    _ = submit_script(sign_up("ann", "bob", (11, 15), "tank"))
+    bob = sign_up("bob", "ann", (11, 15), "bard").replace("add seats/$time 1", "abort ill")
+    expect submit_script(bob) == "ann-raid: aborted with bob-raid: ill\nbob-raid: aborted: ill\n"
+  })
+}
+
 test "credits that were spent during the wait aren't spent again" with scenarios {
   with_lounge(() => {
     _ = submit_script(sign_up("ann", "bob", (11, 15), "tank") + gift("spend", 8))
