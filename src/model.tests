@@ -10,69 +10,123 @@ fn run(edit db: Database, text: Str) -> List<Event> {
 
 const players = ["ann", "bob", "cy", "dee"]
 const role_names = ["tank", "healer", "bard", "archer"]
-const slots = 8  // Two evening times on each of four days, numbered from the earliest.
+const days = ["2027-12-30", "2027-12-31", "2028-01-01", "2028-01-02", "2028-01-03"]
+const hours = ["09:30", "19:00"]
 
-fn slot_text(slot: Int) -> Text { "2027-01-1{slot / 2}T{19 + slot % 2}:00" }
+// Each hour of each day, numbered from the earliest.
+const slots = List.filled_by(days.size * hours.size, slot => slot)
 
-// The fee is paid before the request, and the transaction can't overdraw.
+fn slot_text(slot: Int) -> Text { "{days[slot / hours.size]}T{hours[slot % hours.size]}" }
+
+// Some hours on a range of days. The numbers are positions in `days` and `hours`.
+data Offer { first: Int, last: Int, at: List<Int> }
+
+fn Offer.line(self) -> Text {
+  range = if @first == @last { "{days[@first]}" } else { "{days[@first]}..{days[@last]}" }
+  "on {range} at {@at.map(hour => hours[hour]).join(" ")}"
+}
+
+fn Offer.has(self, slot: Int) -> Bool {
+  @first <= slot / hours.size <= @last and @at.has(slot % hours.size)
+}
+
+// Their order matters, both within a sign-up and between the members of a group.
+type Action =
+  | pay(account: Text, fee: Int)  // which can't overdraw
+  | sign(Int)                     // overwrites the last signature
+  | erase                         // removes it
+  | take_seat                     // at the agreed time, so it only comes after the request
+  | back_out
+
+fn Action.lines(self) -> Text {
+  match self {
+    :pay(account, fee) => "add {account} {-fee}\ncheck {account} >= 0"
+    :sign(number) => "set signature {number}"
+    :erase => "delete signature"
+    :take_seat => "add $time 1"
+    :back_out => "abort tired"
+  }
+}
+
+type Numbers = Map<Text, Int>
+
+// Returns the reason, if one of them aborts.
+fn perform(actions: [Action], slot: Int?, edit numbers: Numbers) -> Text? {
+  for action in actions {
+    match action {
+      :pay(account, fee) => {
+        left = (numbers.get(account) else 0) - fee
+        if left < 0 { return "{account} is {left}, which isn't >= 0" }
+        numbers[account] = left
+      }
+      :sign(number) => numbers["signature"] = number
+      :erase => _ = numbers.swap_remove("signature")
+      :take_seat => numbers.increment(slot_text(slot else panic("no time has been agreed")))
+      :back_out => return "tired"
+    }
+  }
+
+  none
+}
+
 data SignUp {
   name: Text,
+  before: List<Action>,
   game: Text,
   player: Text,
   partners: List<Text>,
-  offered: List<Int>,
+  offers: List<Offer>,
   roles: List<Text>,
-  fee: Int,
-  backs_out: Bool,
+  after: List<Action>,
 }
 
 fn SignUp.script(self) -> Text {
   """
     begin {@name}
-      add {@player} {-@fee}
-      check {@player} >= 0
+      {@before.map(action => action.lines()).join("\n")}
       request {@game} for {@player}
         with {@partners.join(" ")}
-        {@offered.map(slot => "on " + slot_text(slot).replace("T", " at ")).join("\n")}
+        {@offers.map(offer => offer.line()).join("\n")}
         as {@roles.join(" ")}
-      add $time 1
-      {if @backs_out { "abort tired" } else { "" }}
+      {@after.map(action => action.lines()).join("\n")}
     commit
     """
 }
 
 type Model {
   waiting: List<SignUp> = [],
-  numbers: Map<Text, Int> = Map(),
+  numbers: Numbers = Map(),
   endings: Map<Text, Text> = Map(),
   teams: List<(Int, List<SignUp>)> = [],
 }
 
-fn Model.can_pay(self, sign_up: SignUp) -> Bool {
-  (@numbers.get(sign_up.player) else 0) >= sign_up.fee
-}
-
 // Looks at every subset of the waiting requests, and not only at the newcomer's friends.
 fn Model.arrive(edit self, sign_up: SignUp) {
-  if not @can_pay(sign_up) { return @end([sign_up], "aborted") }
+  var trial = copy @numbers
+  if perform(sign_up.before, none, edit trial) is some(reason) {
+    return @end([sign_up], "aborted by {sign_up.name}: {reason}")
+  }
+
   @waiting.push(sign_up)
   for group in subsets(@waiting) {
     is_smallest = has_all_partners(group) and subsets(group).count(has_all_partners) == 1
     if not is_smallest or not has_roles(group, []) { continue }
-    slot = List.filled_by(slots, i => i).first_where(it => @is_workable(group, it)) else continue
-    if group.any(member => member.backs_out or not @can_pay(member)) {
-      @end(group, "aborted")
-      continue
-    }
-
-    for member in group {
-      @numbers.get_or_insert(member.player, 0) -= member.fee
-      @numbers.increment(slot_text(slot))
-    }
-
-    @teams.push((slot, group))
-    @end(group, "on a team")
+    slot = slots.first_where(it => @is_workable(group, it)) else continue
+    @play(group, slot)
   }
+}
+
+fn Model.play(edit self, group: [SignUp], slot: Int) {
+  var numbers = copy @numbers
+  for member in group {
+    if perform(member.before + member.after, slot, edit numbers) is some(reason) {
+      return @end(group, "aborted by {member.name}: {reason}")
+    }
+  }
+
+  @numbers = numbers
+  @teams.push((slot, group))
+  @end(group, "on team {@teams.size}")
 }
 
 fn Model.end(edit self, group: [SignUp], ending: Str) {
@@ -82,7 +136,9 @@ fn Model.end(edit self, group: [SignUp], ending: Str) {
 
 fn Model.is_workable(self, group: [SignUp], slot: Int) -> Bool {
   busy = @teams.filter(team => team.0 == slot).flat_map(team => team.1)
-  group.all(member => member.offered.has(slot) and busy.all(other => other.player != member.player))
+  group.all(member => {
+    member.offers.any(offer => offer.has(slot)) and busy.all(other => other.player != member.player)
+  })
 }
 
 // Leaves out the empty one.
@@ -112,8 +168,8 @@ fn Model.expect_same_as(self, db: Database) {
     expect (@endings.get(name) else "waiting") == match entry.status {
       :waiting => "waiting"
       :committed => "committed"
-      :on_team(_) => "on a team"
-      :aborted(_, _) => "aborted"
+      :on_team(at) => "on team {at + 1}"
+      :aborted(culprit, reason) => "aborted by {culprit}: {reason}"
       :canceled => "canceled"
     }
   }
@@ -124,7 +180,9 @@ fn Model.expect_same_as(self, db: Database) {
     expect "{team.time}" == slot_text(slot) and team.game == group[0].game
     expect team.seats.map(seat => seat.transaction) == group.map(member => member.name)
     expect Set.of(team.seats.map(seat => seat.role)).size == group.size
-    for i, member in group { expect member.roles.has(team.seats[i].role) }
+    for i, member in group {
+      expect team.seats[i].player == member.player and member.roles.has(team.seats[i].role)
+    }
   }
 }
 
@@ -135,18 +193,35 @@ fn some_of<T: Copy + Owned>(edit rng: random.Rng, items: [T], most: Int) -> List
   shuffled
 }
 
+fn random_offer(edit rng: random.Rng) -> Offer {
+  (one, other) = (rng.below(days.size), rng.below(days.size))
+  Offer { first: min(one, other), last: max(one, other), at: some_of(edit rng, [0, 1], 2) }
+}
+
+// There may be none.
+fn random_actions(edit rng: random.Rng, player: Str, is_after_request: Bool) -> List<Action> {
+  List.filled_by(rng.below(3), _ => match rng.below(16) {
+    0 => Action.back_out
+    1 => :erase
+    2..=4 => :pay("kitty", rng.below(5) - 2)
+    5..=7 => :sign(rng.below(100))
+    8..=11 if is_after_request => :take_seat
+    else => :pay(player, rng.below(4))
+  })
+}
+
 fn random_sign_up(edit rng: random.Rng, name: Str) -> SignUp {
   player = players[rng.below(players.size)]
   others = players.filter(other => other != player).map(other => Text(other))
   SignUp {
     name,
+    before: random_actions(edit rng, player, is_after_request: false),
     game: if rng.below(4) == 0 { "chess" } else { "raid" },
     player,
     partners: some_of(edit rng, others, 2),
-    offered: some_of(edit rng, List.filled_by(slots, i => i), slots),
+    offers: List.filled_by(1 + rng.below(3), _ => random_offer(edit rng)),
     roles: some_of(edit rng, role_names.map(role => Text(role)), 3),
-    fee: rng.below(4),
-    backs_out: rng.below(8) == 0,
+    after: random_actions(edit rng, player, is_after_request: true),
   }
 }
 
@@ -188,7 +263,15 @@ test "the engine agrees with the model" (seed: u64) { _ = compare_with_model(see
 test "those runs reach teams of every size, and aborts that take partners along" {
   runs = List.filled_by(60, seed => compare_with_model(u64(seed)))
   expect Set.of(runs.flat_map(db => db.teams.map(team => team.seats.size))) == Set.of([2, 3, 4])
-  expect runs.any(db => db.entries.any((name, entry) => {
-    entry.status is :aborted(culprit, _) and culprit != name
-  }))
+
+  // Those partners have steps on either side of the request, on both or on neither.
+  taken_along = runs.flat_map(db => db.entries.values()).filter(entry => {
+    entry.status is :aborted(culprit, _) and culprit != entry.transaction.name
+  })
+
+  shapes = taken_along.map(entry => {
+    (entry.transaction.steps.is_empty(), entry.transaction.remaining_steps.is_empty())
+  })
+
+  expect Set.of(shapes).size == 4
 }
