@@ -35,7 +35,8 @@
 - Members pick roles in order of arrival, each taking the first of theirs that's free. An earlier
   member is moved to another of their roles only if a later one would otherwise have none.
 - Unmet conditions are worked out from the saved requests at each report. Times and roles are judged
-  among the partners who are already waiting.
+  among the partners who are already waiting. That a player isn't asked for is only said once no
+  partner is absent. If several sets of members are short of roles, one of them is named.
 - A syntax error, a name that's reused for different contents, or a second waiting request from one
   player for one game refuses the whole script. Layout and comments don't count as contents.
 - Names, roles and keys are single words, and are compared exactly, so `Ann` isn't `ann`. No word

@@ -2,6 +2,7 @@
 import random
 import ./database { Database }
 import ./events { Event }
+import ./report
 import ./script
 
 fn run(edit db: Database, text: Str) -> List<Event> {
@@ -162,6 +163,92 @@ fn has_roles(group: [SignUp], taken: List<Text>) -> Bool {
   first.roles.any(role => not taken.has(role) and has_roles(group[1..], taken + [role]))
 }
 
+// Each member takes their first role that's free. Returns none if that leaves someone without one.
+fn first_picks(group: [SignUp]) -> List<Text>? {
+  var taken = List<Text>()
+  for member in group {
+    taken.push(try member.roles.first_where(role => not taken.has(role)))
+  }
+
+  taken
+}
+
+// ## What a report may say about a waiting request
+
+// The fewest requests that have the asker's, and leave out no waiting partner of any of them.
+fn Model.circle_of(self, asker: SignUp) -> List<SignUp> {
+  same_game = @waiting.filter(other => other.game == asker.game)
+  circles = subsets(same_game).filter(group => {
+    group.has(asker) and same_game.all(other => {
+      group.has(other) or not group.any(member => member.partners.has(other.player))
+    })
+  })
+
+  circles.min_by(group => group.size) else panic("the asker is waiting")
+}
+
+// Returns every report that's true and complete, each on one line. There are several if more than
+// one set of members is short of roles.
+fn Model.fair_reports(self, asker: SignUp) -> List<Text> {
+  group = @circle_of(asker)
+  present = players_of(group)
+  var line = "{asker.name}: waiting", absent = List<Text>()
+  for partner in group.flat_map(member => member.partners) {
+    if not present.has(partner) { absent.push_unique(partner) }
+  }
+
+  aloof = players_of(group.filter(member => not @circle_of(member).has(asker)))
+  if not absent.is_empty() {
+    line.add("; no request for {asker.game} is waiting from {in_words(absent, "or")}")
+  } else if not aloof.is_empty() {
+    line.add("; {asker.player} isn't asked for by {in_words(aloof, "or")}")
+  }
+
+  if not slots.any(slot => @is_workable(group, slot)) {
+    line.add(match present[..] {
+      [only] => "; {only} already has a team at every time offered"
+      else => "; {in_words(present, "and")} have no free time in common"
+    })
+  }
+
+  if has_roles(group, []) { return [line] }
+
+  subsets(group)
+    .filter(some_members => roles_of(some_members).size < some_members.size)
+    .map(clash => {
+      (who, what) = (in_words(players_of(clash), "and"), in_words(roles_of(clash), "and"))
+      "{line}; {who} need a role each, but offer only {what}"
+    })
+}
+
+fn players_of(group: [SignUp]) -> List<Text> { group.map(member => member.player) }
+
+fn roles_of(group: [SignUp]) -> List<Text> {
+  Set.of(group.flat_map(member => member.roles)).keys().sorted()
+}
+
+fn in_words(words: [Text], conjunction: Str) -> Text {
+  match words {
+    [only] => only
+    [one, other] => "{one} {conjunction} {other}"
+    else => "{words[0]}, {in_words(words[1..], conjunction)}"
+  }
+}
+
+// The report has to be about just these transactions, in this order.
+fn Model.expect_report(self, text: Str, names: [Text]) {
+  joined = text.replace("\n  ", "; ")
+  lines = joined.lines()
+  expect lines.map(line => Text(line.cut(':').0)) == names
+  for at, name in names {
+    if @waiting.first_where(it => it.name == name) is some(asker) {
+      expect @fair_reports(asker).has(lines[at])
+    }
+  }
+}
+
+// ## The engine beside the model
+
 fn Model.expect_same_as(self, db: Database) {
   expect db.values == Map.of_pairs(@numbers.map((key, number) => (Text(key), "{number}")))
   for name, entry in db.entries {
@@ -183,7 +270,11 @@ fn Model.expect_same_as(self, db: Database) {
     for i, member in group {
       expect team.seats[i].player == member.player and member.roles.has(team.seats[i].role)
     }
+
+    if first_picks(group) is some(picks) { expect team.seats.map(seat => seat.role) == picks }
   }
+
+  @expect_report(report.waiting(db), @waiting.map(sign_up => sign_up.name))
 }
 
 fn some_of<T: Copy + Owned>(edit rng: random.Rng, items: [T], most: Int) -> List<T> {
@@ -244,9 +335,14 @@ fn compare_with_model(seed: u64) -> Database {
         model.end([replaced], "canceled")
       }
 
-      journal.append(run(edit db, sign_up.script()))
-      expect run(edit db, sign_up.script()).is_empty()
+      others = model.waiting.map(other => Text(other.name))
       model.arrive(sign_up)
+      ended = others.filter(name => model.endings.has(name))
+      applied = run(edit db, sign_up.script())
+      text = report.submission(db, script.parse(sign_up.script()), applied)
+      model.expect_report(text, ended + [sign_up.name])
+      journal.append(applied)
+      expect run(edit db, sign_up.script()).is_empty()
     }
 
     model.expect_same_as(db)
@@ -274,4 +370,11 @@ test "those runs reach teams of every size, and aborts that take partners along"
   })
 
   expect Set.of(shapes).size == 4
+}
+
+test "those runs reach every kind of unmet condition" {
+  reports = List.filled_by(60, seed => report.waiting(compare_with_model(u64(seed)))).join("")
+  for words in ["no request", "isn't asked", "already has", "no free time", "need a role"] {
+    expect reports.contains(words)
+  }
 }
