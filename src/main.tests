@@ -1,5 +1,6 @@
 // These tests run the real main on a simulated machine.
 import server/scenarios { CommandResult, check_all_or_nothing, check_concurrent, run_command }
+import ./model
 
 const setup = """
   begin setup
@@ -209,6 +210,19 @@ test "a player isn't given a second team at the same time" with scenarios {
         ann already has a team at every time offered
 
       """
+  })
+}
+
+test "a week that's saved and replayed at each command is the week that the model saw"
+    with scenarios {
+  week = model.compare_with_model(u64(each(0..4)))
+  with_machine(() => {
+    for call in week.calls { expect output_of(call.command, call.input) == call.output }
+
+    expect output_of("status") == report.statuses(week.db, week.db.entries.keys())
+    expect output_of("teams") == report.teams(week.db)
+    expect output_of("waiting") == report.waiting(week.db)
+    expect output_of("values") == report.values(week.db, "")
   })
 }
 

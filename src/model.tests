@@ -5,10 +5,6 @@ import ./events { Event }
 import ./report
 import ./script
 
-fn run(edit db: Database, text: Str) -> List<Event> {
-  script.parse(text).flat_map(transaction => db.submit(transaction))
-}
-
 const players = ["ann", "bob", "cy", "dee"]
 const role_names = ["tank", "healer", "bard", "archer"]
 const days = ["2027-12-30", "2027-12-31", "2028-01-01", "2028-01-02", "2028-01-03"]
@@ -316,48 +312,66 @@ fn random_sign_up(edit rng: random.Rng, name: Str) -> SignUp {
   }
 }
 
+// The engine in memory, with the commands that it was given and what each should print.
+pub data Week { db: Database = Database(), journal: List<Event> = [], calls: List<Call> = [] }
+pub data Call { command: Text, input: Text = "", output: Text }
+
+fn Week.submit(edit self, text: Str) -> Text {
+  transactions = script.parse(text)
+  applied = transactions.flat_map(transaction => @db.submit(transaction))
+  output = report.submission(@db, transactions, applied)
+  @journal.append(applied)
+  @calls.push(Call { command: "submit", input: text, output })
+  output
+}
+
+fn Week.cancel(edit self, name: Str) {
+  @journal.append(@db.cancel(name))
+  @calls.push(Call { command: "cancel {name}", output: "{name}: canceled\n" })
+}
+
 // Random lists of steps seldom make a team, so this draws a long, busy week from a seed.
-fn compare_with_model(seed: u64) -> Database {
-  var rng = random.new(seed), model = Model {}, db = Database(), journal = List<Event>()
+pub fn compare_with_model(seed: u64) -> Week {
+  var rng = random.new(seed), model = Model {}, week = Week {}
   for turn in 0..60 {
     sign_up = random_sign_up(edit rng, "t{turn}")
     earlier =
       model.waiting.first_where(it => it.game == sign_up.game and it.player == sign_up.player)
     if turn < 6 or rng.below(6) == 0 {
       credits = rng.below(9) - 2
-      journal.append(run(edit db, "begin t{turn}\nadd {sign_up.player} {credits}\ncommit"))
+      _ = week.submit("begin t{turn}\nadd {sign_up.player} {credits}\ncommit")
       model.numbers.get_or_insert(sign_up.player, 0) += credits
       model.endings[sign_up.name] = "committed"
     } else {
       if earlier is some(replaced) {
-        expect run(edit db, sign_up.script()) fails :already_waiting(_, _, _)
-        journal.append(db.cancel(replaced.name))
+        expect week.submit(sign_up.script()) fails :already_waiting(_, _, _)
+        week.cancel(replaced.name)
         model.end([replaced], "canceled")
       }
 
       others = model.waiting.map(other => Text(other.name))
       model.arrive(sign_up)
       ended = others.filter(name => model.endings.has(name))
-      applied = run(edit db, sign_up.script())
-      text = report.submission(db, script.parse(sign_up.script()), applied)
-      model.expect_report(text, ended + [sign_up.name])
-      journal.append(applied)
-      expect run(edit db, sign_up.script()).is_empty()
+      model.expect_report(week.submit(sign_up.script()), ended + [sign_up.name])
+
+      event_count = week.journal.size
+      model.expect_report(week.submit(sign_up.script()), [sign_up.name])
+      expect week.journal.size == event_count
     }
 
-    model.expect_same_as(db)
+    model.expect_same_as(week.db)
   }
 
   var replayed = Database()
-  for event in journal { replayed.apply(event) }
-  expect replayed == db
-  db
+  for event in week.journal { replayed.apply(event) }
+  expect replayed == week.db
+  week
 }
 
 test "the engine agrees with the model" (seed: u64) { _ = compare_with_model(seed) }
 
 test "those runs reach teams of every size, and aborts that take partners along" {
-  runs = List.filled_by(60, seed => compare_with_model(u64(seed)))
+  runs = List.filled_by(60, seed => compare_with_model(u64(seed)).db)
   expect Set.of(runs.flat_map(db => db.teams.map(team => team.seats.size))) == Set.of([2, 3, 4])
 
   // Those partners have steps on either side of the request, on both or on neither.
@@ -373,7 +387,7 @@ test "those runs reach teams of every size, and aborts that take partners along"
 }
 
 test "those runs reach every kind of unmet condition" {
-  reports = List.filled_by(60, seed => report.waiting(compare_with_model(u64(seed)))).join("")
+  reports = List.filled_by(60, seed => report.waiting(compare_with_model(u64(seed)).db)).join("")
   for words in ["no request", "isn't asked", "already has", "no free time", "need a role"] {
     expect reports.contains(words)
   }
