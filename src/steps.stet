@@ -53,14 +53,93 @@ pub data Write { key: Text, value: Text? }
 
 pub data Aborted { reason: Text }
 
+// ## What steps mean
+
+// The key's value once the steps have run in order, beginning from `start`.
+pub spec fn value_after(start: Values, done: [Step], key: Str) -> [u8]? {
+  step = done.last() else return start.get(key)
+  before = value_after(start, done[..done.size - 1], key)
+  match step {
+    :set(target, value) if target == key => value
+    :add(target, amount) if target == key => signed_decimal((number_in(before) else 0) + amount)
+    :delete(target) if target == key => none
+    else => before
+  }
+}
+
+// Says that none of the steps aborts.
+pub spec fn all_pass(start: Values, done: [Step]) -> Bool {
+  step = done.last() else return true
+  earlier = done[..done.size - 1]
+  all_pass(start, earlier) and match step {
+    :set(_, _) | :delete(_) => true
+    :add(key, amount) => number_in(value_after(start, earlier, key)) is some(n) and fits(n + amount)
+    :check(key, condition) => satisfies(value_after(start, earlier, key), condition)
+    :abort(_) => false
+  }
+}
+
+spec fn satisfies(value: [u8]?, condition: Condition) -> Bool {
+  match condition {
+    :exists => value is not none
+    :missing => value is none
+    :equals(expected) => value is some(found) and found == expected
+    :compares(comparison, limit) => number_in(value) is some(n) and match comparison {
+      :below => n < limit
+      :at_most => n <= limit
+      :equal => n == limit
+      :unequal => n != limit
+      :at_least => n >= limit
+      :above => n > limit
+    }
+  }
+}
+
+spec fn number_in(value: [u8]?) -> Int? {
+  text = value else return 0
+  n = try parsed_int(text)
+  if fits(n) { n } else { none }
+}
+
+spec fn fits(n: Int) -> Bool { Int.min_value() <= n <= Int.max_value() }
+
+// Says that the writes are all that the steps changed, and nothing else.
+pub spec fn are_writes_of(start: Values, done: [Step], writes: [Write]) -> Bool {
+  (every write in writes { write.value == value_after(start, done, write.key) })
+    and every key: Text {
+      value_after(start, done, key) == start.get(key) or any write in writes { write.key == key }
+    }
+}
+
+// ## Running them
+
 // Steps see the committed values through a draft, and can change only the draft.
-pub type Draft { committed: read Values, changed: Map<Text, Text?> }
+pub type Draft {
+  pub readonly committed: read Values,
+  changed: Map<Text, Text?>,
+  pub readonly done: ProofOnly<List<Step>> = proof_only([]),
+}
+  claim all_pass(@committed, @done)
+  claim every key: Text {
+    value_after(@committed, @done, key) == match @changed.get(key) {
+      some(written) => written
+      none => @committed.get(key)
+    }
+  }
 
 pub fn Draft.new(committed: Values) -> Draft { Draft { committed, changed: Map() } }
 
-pub fn Draft.writes(self) -> List<Write> { @changed.map((key, value) => Write { key, value }) }
+pub fn Draft.writes(self) -> List<Write> {
+  claim are_writes_of(@committed, @done, result)
+
+  @changed.map((key, value) => Write { key, value })
+}
 
 pub fn Draft.run(edit self, step: Step) {
+  claim succeeds == all_pass(@committed, old @done + [step])
+  claim if succeeds { @done == old @done + [step] }
+  claim identical(@committed, old @committed)
+
   match step {
     :set(key, value) => @changed[key] = value
     :add(key, amount) => {
@@ -72,6 +151,8 @@ pub fn Draft.run(edit self, step: Step) {
     :check(key, condition) => @check(key, condition)
     :abort(reason) => fail Aborted { reason }
   }
+
+  @done = proof_only(@done + [step])
 }
 
 fn Draft.check(self, key: Str, condition: Condition) {
