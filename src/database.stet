@@ -1,4 +1,6 @@
 // The engine's state, and what it decides when a transaction arrives. It uses no files.
+part database_rules
+
 import ./events { Abort, Commit, Event }
 import ./matching { Bookings, Match, Member, Team }
 import ./steps { Draft, Values }
@@ -21,6 +23,20 @@ pub type Database {
   pub readonly teams: List<Team> = [],
   bookings: Bookings = Map(),
 }
+  // `waiting` lists just the requests whose status is waiting, each under its own game and player.
+  claim every key, name in @waiting {
+    @entries.get(name) is some(entry)
+      and entry.status is :waiting
+      and entry.transaction.request is some(request)
+      and key == (request.game, request.player)
+  }
+
+  claim every name, entry in @entries {
+    if entry.status is :waiting and entry.transaction.request is some(request) {
+      @waiting.get((request.game, request.player)) == name
+    }
+  }
+
   // The bookings leave out no team.
   claim every team in @teams {
     every seat in team.seats { matching.is_booked(@bookings, seat.player, team.time) }
@@ -84,6 +100,9 @@ pub fn Database.cancel(edit self, name: Str) -> List<Event> {
 //
 // No other group needs another look. Only an arrival can complete a group, and only its own.
 fn Database.settle(self, name: Str) -> Event? {
+  proved require @is_waiting(name)
+  claim if result is some(event) { @allows(event) }
+
   // A transaction with a request only ever commits on a team.
   claim if result is some(:committed(commit)) and commit.team is none {
     commit.group == [name] and @entries[name].transaction.request is none
@@ -128,10 +147,6 @@ fn Database.settle(self, name: Str) -> Event? {
   @run_team(team)
 }
 
-spec fn Database.request_of(self, name: Str) -> Request? {
-  try @entries.get(name)?.transaction.request
-}
-
 // The request has to be waiting.
 pub fn Database.match_for(self, asker: Request) -> Match {
   group = @gather(asker).map(name => Member { transaction: name, request: @request(name) })
@@ -141,8 +156,18 @@ pub fn Database.match_for(self, asker: Request) -> Match {
 // Follows partners from the asker, and returns the waiting transactions that it finds, oldest
 // first.
 fn Database.gather(self, asker: Request) -> List<Text> {
+  claim @can_end(result)
+
   var names = List<Text>(), seen = Set.of([asker.player]), players: List<Text> = [asker.player]
   while players.pop() is some(player) {
+    invariant @can_end(names)
+    invariant players.all_distinct(it => it) and every it in players { seen.has(it) }
+    invariant every found in names {
+      @request_of(found) is some(request)
+        and seen.has(request.player)
+        and not players.has(request.player)
+    }
+
     name = @waiting.get((asker.game, player)) else continue
     names.push(name)
     for partner in @request(name).partners {
@@ -183,8 +208,17 @@ fn Database.run_team(self, team: Team) -> Event {
   :committed(Commit { group, writes: draft.writes(), team })
 }
 
+// Applies an event that was saved. It returns false, and changes nothing, if the event would break
+// a rule.
+pub fn Database.replay(edit self, event: Event) -> Bool {
+  if not @allows(event) { return false }
+  @apply(event)
+  true
+}
+
 // Every change goes through here, whether it's new or is replayed from the journal.
-pub fn Database.apply(edit self, event: Event) {
+fn Database.apply(edit self, event: Event) {
+  proved require @allows(event)
   claim event is :committed(_) or identical(@values, old @values)
 
   // A name is never forgotten, so it can never be run again.
@@ -202,7 +236,7 @@ pub fn Database.apply(edit self, event: Event) {
     :canceled(name) => @finish(name, :canceled)
     :committed(commit) => {
       status = if commit.team is some(team) { @add_team(team) } else { Status.committed }
-      for name in commit.group { @finish(name, status) }
+      @finish_all(commit.group, status)
       for write in commit.writes {
         match write.value {
           some(value) => @values[write.key] = value
@@ -210,9 +244,7 @@ pub fn Database.apply(edit self, event: Event) {
         }
       }
     }
-    :aborted(abort) => for name in abort.group {
-      @finish(name, :aborted(abort.culprit, abort.reason))
-    }
+    :aborted(abort) => @finish_all(abort.group, :aborted(abort.culprit, abort.reason))
   }
 }
 
@@ -222,7 +254,19 @@ fn Database.add_team(edit self, team: Team) -> Status {
   :on_team(@teams.size - 1)
 }
 
+fn Database.finish_all(edit self, group: [Text], status: Status) {
+  proved require @can_end(group) and status is not :waiting
+
+  for at, name in group {
+    invariant every i in at..group.size { @is_waiting(group[i]) }
+
+    @finish(name, status)
+  }
+}
+
 fn Database.finish(edit self, name: Str, take status: Status) {
+  proved require @is_waiting(name) and status is not :waiting
+
   edit entry = @entry(name)
   entry.status = status
   if entry.transaction.request is some(request) {

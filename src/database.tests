@@ -89,8 +89,30 @@ test "a request that has aborted is never matched again, and its player can sign
 test "replaying the events gives the same state" {
   var database = Database(), replayed = Database()
   for event in database.run("begin a\nadd x 1\ncommit\nbegin b\nabort no\ncommit") {
-    replayed.apply(event)
+    expect replayed.replay(event)
   }
 
   expect replayed == database
+}
+
+fn arrival_of(text: Str) -> Event { :arrived(script.parse(text)[0]) }
+
+fn abort_of(group: [Text]) -> Event { :aborted(Abort { group, culprit: "a", reason: "ill" }) }
+
+test "an event isn't replayed if it repeats an arrival, or ends what isn't waiting" {
+  var database = Database()
+  _ = database.run("begin done\ncommit\n" + ann_raid)
+  before = copy database
+  wrong: List<Event> = [
+    arrival_of("begin done\ncommit"),
+    arrival_of(ann_raid.replace("begin a", "begin again")),
+    :canceled("done"),
+    :canceled("unknown"),
+    :committed(Commit { group: ["done"], writes: [], team: none }),
+    abort_of(["a", "done"]),
+    abort_of(["a", "a"]),
+  ]
+
+  for event in wrong { expect not database.replay(event) and database == before }
+  expect database.replay(abort_of(["a"]))
 }

@@ -363,7 +363,7 @@ pub fn compare_with_model(seed: u64) -> Week {
   }
 
   var replayed = Database()
-  for event in week.journal { replayed.apply(event) }
+  for event in week.journal { expect replayed.replay(event) }
   expect replayed == week.db
   week
 }

@@ -33,7 +33,9 @@ fn replay(saved: [u8]) -> Database {
   while at < saved.size {
     event = bytes.try_decode_at<Event>(saved, edit at)
       else fail Damaged { detail: "its journal has an event that this version can't read" }
-    db.apply(event)
+    if not db.replay(event) {
+      fail Damaged { detail: "its journal has an event that breaks the rules" }
+    }
   }
 
   db
