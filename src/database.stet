@@ -15,11 +15,12 @@ pub type Status =
   | canceled
 
 pub data Entry { transaction: Transaction, arrival: Size, status: Status }
+pub type Entries = Map<Text, Entry>
 
 pub type Database {
   pub readonly values: Values = Map(),
-  pub readonly entries: Map<Text, Entry> = Map(),  // by name, in order of arrival
-  waiting: Map<(Text, Text), Text> = Map(),        // the name that waits for each game and player
+  pub readonly entries: Entries = Map(),     // by name, in order of arrival
+  waiting: Map<(Text, Text), Text> = Map(),  // the name that waits for each game and player
   pub readonly teams: List<Team> = [],
   bookings: Bookings = Map(),
 }
@@ -37,9 +38,29 @@ pub type Database {
     }
   }
 
-  // The bookings leave out no team.
+  // Every team that's kept gives its members what they asked for, whether it's new or replayed.
+  claim every team in @teams { is_fair(@entries, team) }
+
+  // A transaction with a request only ever commits on a team, where it has a seat.
+  claim every name, entry in @entries { @bears_out(name, entry.status) }
+
+  // Nobody is on two teams at the same time.
+  claim every later in 0..@teams.size {
+    every earlier in 0..later {
+      @teams[earlier].time != @teams[later].time
+        or every seat in @teams[later].seats { not @teams[earlier].has_player(seat.player) }
+    }
+  }
+
+  // The bookings leave out no team, and have nothing else.
   claim every team in @teams {
     every seat in team.seats { matching.is_booked(@bookings, seat.player, team.time) }
+  }
+
+  claim every player: Text {
+    every start: Time {
+      if matching.is_booked(@bookings, player, start) { plays_at(@teams, player, start) }
+    }
   }
 
 pub type Refusal =
@@ -100,38 +121,17 @@ pub fn Database.cancel(edit self, name: Str) -> List<Event> {
 //
 // No other group needs another look. Only an arrival can complete a group, and only its own.
 fn Database.settle(self, name: Str) -> Event? {
-  proved require @is_waiting(name)
+  proved require is_waiting(@entries, name)
   claim if result is some(event) { @allows(event) }
+  claim if Draft.run failed _ { result is some(:aborted(_)) }
 
-  // A transaction with a request only ever commits on a team.
-  claim if result is some(:committed(commit)) and commit.team is none {
-    commit.group == [name] and @entries[name].transaction.request is none
-  }
-
-  // Whoever commits on a team has a seat there, with all that their own request asked for.
-  claim if result is some(:committed(commit)) and commit.team is some(team) {
-    commit.group == team.seats.map(seat => seat.transaction)
-      and matching.has_distinct_roles(team)
-      and every seat in team.seats {
-        @request_of(seat.transaction) is some(request)
-          and matching.meets(team, seat, request, @bookings)
-      }
-  }
-
-  // Nobody is put on two teams at the same time.
-  claim if result is some(:committed(commit)) and commit.team is some(team) {
-    every earlier in @teams {
-      earlier.time != team.time or every seat in team.seats {
-        every other in earlier.seats { other.player != seat.player }
-      }
-    }
-  }
+  claim if result is some(:committed(commit)) and commit.team is none { commit.group == [name] }
 
   // No earlier time suits them all.
   claim if result is some(:committed(commit)) and commit.team is some(team) {
     every other: Time {
       not other.is_before(team.time) or any seat in team.seats {
-        @request_of(seat.transaction) is some(request)
+        request_of(@entries, seat.transaction) is some(request)
           and not matching.suits(request, @bookings, other)
       }
     }
@@ -156,14 +156,18 @@ pub fn Database.match_for(self, asker: Request) -> Match {
 // Follows partners from the asker, and returns the waiting transactions that it finds, oldest
 // first.
 fn Database.gather(self, asker: Request) -> List<Text> {
-  claim @can_end(result)
+  claim can_end(@entries, result)
+  claim every name in result {
+    request_of(@entries, name) is some(request) and request.game == asker.game
+  }
 
   var names = List<Text>(), seen = Set.of([asker.player]), players: List<Text> = [asker.player]
   while players.pop() is some(player) {
-    invariant @can_end(names)
+    invariant can_end(@entries, names)
     invariant players.all_distinct(it => it) and every it in players { seen.has(it) }
     invariant every found in names {
-      @request_of(found) is some(request)
+      request_of(@entries, found) is some(request)
+        and request.game == asker.game
         and seen.has(request.player)
         and not players.has(request.player)
     }
@@ -211,9 +215,46 @@ fn Database.run_team(self, team: Team) -> Event {
 // Applies an event that was saved. It returns false, and changes nothing, if the event would break
 // a rule.
 pub fn Database.replay(edit self, event: Event) -> Bool {
-  if not @allows(event) { return false }
+  claim result == (old self).allows(event)
+
+  if not @admits(event) { return false }
   @apply(event)
   true
+}
+
+fn Database.admits(self, event: Event) -> Bool {
+  claim result == @allows(event)
+
+  match event {
+    :arrived(transaction) => not @entries.has(transaction.name)
+      and not (transaction.request is some(request)
+        and @waiting.has((request.game, request.player)))
+    :canceled(name) => @are_waiting([name])
+    :committed(commit) => @are_waiting(commit.group) and match commit.team {
+      some(team) => @admits_team(commit.group, team)
+      none => commit.group.all(name => @entry(name).transaction.request is none)
+    }
+    :aborted(abort) => @are_waiting(abort.group)
+  }
+}
+
+fn Database.are_waiting(self, group: [Text]) -> Bool {
+  claim result == can_end(@entries, group)
+
+  every at, name in group {
+    @entries.get(name)?.status is some(:waiting) and not group[..at].has(name)
+  }
+}
+
+fn Database.admits_team(self, group: [Text], team: Team) -> Bool {
+  claim result == (group == members(team) and @has_room_for(team))
+
+  team.seats.size == group.size and every at, seat in team.seats {
+    seat.transaction == group[at]
+      and @entries.get(seat.transaction) is some(entry)
+      and entry.transaction.request is some(request)
+      and team.can_seat(at, request, @bookings)
+  }
 }
 
 // Every change goes through here, whether it's new or is replayed from the journal.
@@ -225,6 +266,8 @@ fn Database.apply(edit self, event: Event) {
   claim every name: Text {
     if (old @entries).has(name) { @entries.has(name) }
   }
+
+  claim @has_recorded(event, old self)
 
   match event {
     :arrived(transaction) => {
@@ -249,23 +292,30 @@ fn Database.apply(edit self, event: Event) {
 }
 
 fn Database.add_team(edit self, team: Team) -> Status {
+  proved require is_fair(@entries, team)
+  proved require every seat in team.seats { not plays_at(@teams, seat.player, team.time) }
+
   matching.book(edit @bookings, team)
   @teams.push(team)
   :on_team(@teams.size - 1)
 }
 
 fn Database.finish_all(edit self, group: [Text], status: Status) {
-  proved require @can_end(group) and status is not :waiting
+  proved require can_end(@entries, group) and status is not :waiting
+  proved require every name in group { @bears_out(name, status) }
+  claim have_ended(old @entries, @entries, group, status)
+  claim identical(self, Database { ..old self, entries: @entries, waiting: @waiting })
 
   for at, name in group {
-    invariant every i in at..group.size { @is_waiting(group[i]) }
+    invariant have_ended(old @entries, @entries, group[..at], status)
 
     @finish(name, status)
   }
 }
 
 fn Database.finish(edit self, name: Str, take status: Status) {
-  proved require @is_waiting(name) and status is not :waiting
+  proved require is_waiting(@entries, name) and status is not :waiting and @bears_out(name, status)
+  claim have_ended(old @entries, @entries, [name], status)
 
   edit entry = @entry(name)
   entry.status = status

@@ -116,3 +116,34 @@ test "an event isn't replayed if it repeats an arrival, or ends what isn't waiti
   for event in wrong { expect not database.replay(event) and database == before }
   expect database.replay(abort_of(["a"]))
 }
+
+test "a team isn't replayed unless it's all that its members asked for" {
+  var database = Database(), replayed = Database()
+  [first, second, :committed(fair)] = database.run(ann_raid + bob_raid)[..] else panic("no team")
+  expect replayed.replay(first) and replayed.replay(second)
+
+  var commit = copy fair
+  edit team = commit.team else panic("no team")
+  match each(0..9) {
+    0 => team.game = "chess"
+    1 => team.time.day += 1  // Only Ann offered this.
+    2 => team.time.minute += 1
+    3 => team.seats[0].role = "tank"  // Bob has this.
+    4 => team.seats[0].role = "healer"
+    5 => (team.seats[0].player, team.seats[1].player) = ("bob", "ann")
+    6 => _ = commit.group.pop()
+    7 => _ = (commit.group.pop(), team.seats.pop())
+    else => commit.team = none
+  }
+
+  expect not replayed.replay(:committed(commit))
+  expect replayed.replay(:committed(fair)) and replayed == database
+}
+
+test "a team isn't replayed at the time of a member's other team" {
+  var database = Database(), elsewhere = Database()
+  raid = ann_raid + bob_raid
+  _ = database.run(raid)
+  events = elsewhere.run(raid.replace("begin ", "begin second-"))
+  expect events.map(event => database.replay(event)) == [true, true, false]
+}

@@ -28,9 +28,12 @@ pub spec fn is_booked(bookings: Bookings, player: Str, start: Time) -> Bool {
   bookings.get(player) is some(booked) and booked.has(start)
 }
 
+pub spec fn offers(request: Request, start: Time) -> Bool {
+  any span in request.times { times.covers(span, start.day, start.minute) }
+}
+
 pub spec fn suits(request: Request, bookings: Bookings, start: Time) -> Bool {
-  (any span in request.times { times.covers(span, start.day, start.minute) })
-    and not is_booked(bookings, request.player, start)
+  offers(request, start) and not is_booked(bookings, request.player, start)
 }
 
 pub spec fn suits_all(group: [Member], bookings: Bookings, start: Time) -> Bool {
@@ -38,13 +41,16 @@ pub spec fn suits_all(group: [Member], bookings: Bookings, start: Time) -> Bool 
 }
 
 // Says that the seat and its team are all that the request asked for.
-pub spec fn meets(team: Team, seat: Seat, request: Request, bookings: Bookings) -> Bool {
-  seat.player == request.player
+pub spec fn meets(team: Team, seat: Seat, request: Request) -> Bool {
+  team.game == request.game
+    and seat.player == request.player
     and request.roles.has(seat.role)
-    and suits(request, bookings, team.time)
-    and every partner in request.partners {
-      any other in team.seats { other.player == partner }
-    }
+    and offers(request, team.time)
+    and every partner in request.partners { team.has_player(partner) }
+}
+
+pub spec fn Team.has_player(self, player: Str) -> Bool {
+  any seat in @seats { seat.player == player }
 }
 
 pub spec fn has_distinct_roles(team: Team) -> Bool {
@@ -53,13 +59,31 @@ pub spec fn has_distinct_roles(team: Team) -> Bool {
   }
 }
 
+// Tests one seat of a team that was saved.
+pub fn Team.can_seat(self, at: Size, request: Request, bookings: Bookings) -> Bool {
+  require at < @seats.size
+  claim result
+    == (meets(self, @seats[at], request)
+      and not is_booked(bookings, request.player, @time)
+      and every earlier in 0..at { @seats[earlier].role != @seats[at].role })
+
+  seat = @seats[at]
+  @game == request.game
+    and seat.player == request.player
+    and request.roles.has(seat.role)
+    and @seats[..at].all(earlier => earlier.role != seat.role)
+    and availability(request, bookings).allows(@time)
+    and request.partners.all(partner => @seats.any(other => other.player == partner))
+}
+
 pub fn book(edit bookings: Bookings, team: Team) {
   claim every seat in team.seats { is_booked(bookings, seat.player, team.time) }
   claim keeps_all(old bookings, bookings)
+  claim adds_only(old bookings, bookings, team)
 
   for at, seat in team.seats {
     invariant every done in team.seats[..at] { is_booked(bookings, done.player, team.time) }
-    invariant keeps_all(old bookings, bookings)
+    invariant keeps_all(old bookings, bookings) and adds_only(old bookings, bookings, team)
 
     bookings.get_or_insert(seat.player, Set()).add(team.time)
   }
@@ -73,13 +97,25 @@ pub spec fn keeps_all(before: Bookings, after: Bookings) -> Bool {
   }
 }
 
+pub spec fn adds_only(before: Bookings, after: Bookings, team: Team) -> Bool {
+  every player: Text {
+    every start: Time {
+      if is_booked(after, player, start) and not is_booked(before, player, start) {
+        start == team.time and team.has_player(player)
+      }
+    }
+  }
+}
+
 // The group is the asker and whoever can be reached from them by following partners, as far as
 // those are waiting. Earlier members pick their roles first.
 pub fn match_group(group: [Member], asker: Request, bookings: Bookings) -> Match {
+  proved require every member in group { member.request.game == asker.game }
   claim if result is :ready(team) {
     team.seats.size == group.size and has_distinct_roles(team) and every i in 0..group.size {
       team.seats[i].transaction == group[i].transaction
-        and meets(team, team.seats[i], group[i].request, bookings)
+        and meets(team, team.seats[i], group[i].request)
+        and not is_booked(bookings, team.seats[i].player, team.time)
     }
   }
 
@@ -153,8 +189,9 @@ fn earliest_time(group: [Member], bookings: Bookings) -> Time? {
     if suits_all(group, bookings, other) { result is some(start) and not other.is_before(start) }
   }
 
-  times.earliest(group.map(member => Availability {
-    offered: member.request.times,
-    booked: bookings.get(member.request.player) else no_times,
-  }))
+  times.earliest(group.map(member => availability(member.request, bookings)))
+}
+
+fn availability(request: Request, bookings: Bookings) -> Availability {
+  Availability { offered: request.times, booked: bookings.get(request.player) else no_times }
 }

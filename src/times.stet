@@ -89,7 +89,7 @@ fn earliest_in(span: Span, players: [Availability]) -> Time? {
   none
 }
 
-fn Availability.allows(self, start: Time) -> Bool {
+pub fn Availability.allows(self, start: Time) -> Bool {
   claim result == can_play(self, start)
 
   not @booked.has(start)
