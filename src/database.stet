@@ -63,6 +63,11 @@ pub type Database {
     }
   }
 
+  // No team is ever changed or dropped, and a transaction that has ended stays as it ended.
+  claim every method {
+    (old @teams).is_prefix_of(@teams) and keeps_endings(old @entries, @entries)
+  }
+
 pub type Refusal =
   | name_in_use(name: Text)
   | unknown_name(name: Text)
@@ -79,11 +84,18 @@ pub fn Database.submit(edit self, transaction: Transaction) -> List<Event> {
     every event in result { event is not :committed(_) }
   }
 
-  // A transaction that's sent again does nothing.
+  // A transaction that's sent again does nothing, and is refused if it differs in any way.
   claim if (old @entries).has(transaction.name) { identical(self, old self) }
   claim if succeeds and (old @entries).has(transaction.name) { result.is_empty() }
-  claim if succeeds { @entries.has(transaction.name) }
+  claim if succeeds { @entries.get(transaction.name)?.transaction == transaction }
+  claim fails == clashes(old @entries, transaction)
   claim if fails { identical(self, old self) }
+
+  // Replaying what's saved gives this very state, and none of it is refused.
+  claim if succeeds { identical(replayed(old self, result), self) }
+
+  // No earlier time suits all of a new team.
+  claim every at in (old @teams).size..@teams.size { @has_earliest_time(at) }
 
   if @entries.get(transaction.name) is some(earlier) {
     if earlier.transaction != transaction { fail Refusal.name_in_use(transaction.name) }
@@ -97,14 +109,26 @@ pub fn Database.submit(edit self, transaction: Transaction) -> List<Event> {
 
   arrival = Event.arrived(transaction)
   @apply(arrival)
+  prove identical(after_replay(old self, arrival), self)
+  prove identical(replayed(old self, [arrival]), self)
+  spec arrived = self
   outcome = @settle(transaction.name) else return [arrival]
   @apply(outcome)
+  prove identical(after_replay(arrived, outcome), self)
+  prove [arrival, outcome][..1] == [arrival]
   [arrival, outcome]
 }
 
 // Withdraws a waiting transaction. Its partners go on waiting.
 pub fn Database.cancel(edit self, name: Str) -> List<Event> {
-  claim identical(@values, old @values)
+  claim identical(@values, old @values) and @teams == old @teams
+  claim if succeeds { identical(replayed(old self, result), self) }
+  claim if fails { identical(self, old self) }
+  claim if is_waiting(old @entries, name) {
+    succeeds and have_ended(old @entries, @entries, [name], :canceled)
+  } else {
+    identical(self, old self)
+  }
 
   entry = @entries.get(name) else fail Refusal.unknown_name(name)
   match entry.status {
@@ -317,14 +341,14 @@ fn Database.finish(edit self, name: Str, take status: Status) {
   proved require is_waiting(@entries, name) and status is not :waiting and @bears_out(name, status)
   claim have_ended(old @entries, @entries, [name], status)
 
-  edit entry = @entry(name)
+  edit entry = @entries[name]
   entry.status = status
   if entry.transaction.request is some(request) {
     _ = @waiting.swap_remove((request.game, request.player))
   }
 }
 
-pub fn Database.entry(self, name: Str) -> edit Entry {
+pub fn Database.entry(self, name: Str) -> read Entry {
   @entries.get(name) else panic("a transaction is only named after it has arrived")
 }
 

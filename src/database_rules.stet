@@ -41,6 +41,38 @@ spec fn has_arrived(before: Entries, after: Entries, transaction: Transaction) -
     }
 }
 
+// Returns none if an event is refused.
+spec fn replayed(start: Database, saved: [Event]) -> Database? {
+  latest = saved.last() else return start
+  after_replay(try replayed(start, saved[..saved.size - 1]), latest)
+}
+
+// A claim can't call a function that edits its argument.
+fn after_replay(take db: Database, event: Event) -> Database? {
+  if db.replay(event) { db } else { none }
+}
+
+// ## Transactions
+
+// Says that its name is taken by a different one, or that its player already waits for its game.
+spec fn clashes(entries: Entries, transaction: Transaction) -> Bool {
+  if entries.get(transaction.name) is some(earlier) { return earlier.transaction != transaction }
+  request = transaction.request else return false
+  any _, entry in entries {
+    entry.status is :waiting
+      and entry.transaction.request is some(other)
+      and (other.game, other.player) == (request.game, request.player)
+  }
+}
+
+spec fn keeps_endings(before: Entries, after: Entries) -> Bool {
+  every name, was in before {
+    after.get(name) is some(now)
+      and now.transaction == was.transaction
+      and (was.status is :waiting or now.status == was.status)
+  }
+}
+
 spec fn can_end(entries: Entries, group: [Text]) -> Bool {
   group.all_distinct(name => name) and every name in group { is_waiting(entries, name) }
 }
@@ -81,6 +113,16 @@ spec fn Database.has_room_for(self, team: Team) -> Bool {
 
 spec fn plays_at(teams: [Team], player: Str, start: Time) -> Bool {
   any team in teams { team.time == start and team.has_player(player) }
+}
+
+// Says that at each earlier time, some member didn't offer to play or already had a team.
+spec fn Database.has_earliest_time(self, at: Int) -> Bool {
+  0 <= at < @teams.size and every other: Time {
+    not other.is_before(@teams[at].time) or any seat in @teams[at].seats {
+      request_of(@entries, seat.transaction) is some(request)
+        and (not matching.offers(request, other) or plays_at(@teams[..at], seat.player, other))
+    }
+  }
 }
 
 // Says that the status is true of the transaction, as far as the teams show.
