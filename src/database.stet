@@ -1,9 +1,9 @@
 // The engine's state, and what it decides when a transaction arrives. It uses no files.
-part database_rules
+part database_rules, proofs/database
 
 import ./events { Abort, Commit, Event }
-import ./matching { Bookings, Match, Member, Team }
-import ./steps { Draft, Values }
+import ./matching { Bookings, Match, Member, Seat, Team }
+import ./steps { Draft, Step, Values, all_pass, are_writes_of, value_after }
 import ./times { Time }
 import ./transactions { Request, Transaction }
 
@@ -94,8 +94,14 @@ pub fn Database.submit(edit self, transaction: Transaction) -> List<Event> {
   // Replaying what's saved gives this very state, and none of it is refused.
   claim if succeeds { identical(replayed(old self, result), self) }
 
+  claim if succeeds and not (old @entries).has(transaction.name) {
+    @accounts_for(transaction.name, old self)
+  }
+
   // No earlier time suits all of a new team.
-  claim every at in (old @teams).size..@teams.size { @has_earliest_time(at) }
+  claim every at in (old @teams).size..@teams.size {
+    is_earliest(@entries, @teams[..at], @teams[at])
+  }
 
   if @entries.get(transaction.name) is some(earlier) {
     if earlier.transaction != transaction { fail Refusal.name_in_use(transaction.name) }
@@ -116,6 +122,8 @@ pub fn Database.submit(edit self, transaction: Transaction) -> List<Event> {
   @apply(outcome)
   prove identical(after_replay(arrived, outcome), self)
   prove [arrival, outcome][..1] == [arrival]
+  proof outcome_is_accounted_for(old self, arrived, self, transaction, outcome)
+  proof time_stays_earliest(arrived, self, outcome)
   [arrival, outcome]
 }
 
@@ -149,16 +157,13 @@ fn Database.settle(self, name: Str) -> Event? {
   claim if result is some(event) { @allows(event) }
   claim if Draft.run failed _ { result is some(:aborted(_)) }
 
-  claim if result is some(:committed(commit)) and commit.team is none { commit.group == [name] }
+  claim if result is some(event) { @is_outcome_of(name, event) }
+  claim if result is none {
+    request_of(@entries, name) is not none and all_pass(@values, @entries[name].transaction.steps)
+  }
 
-  // No earlier time suits them all.
   claim if result is some(:committed(commit)) and commit.team is some(team) {
-    every other: Time {
-      not other.is_before(team.time) or any seat in team.seats {
-        request_of(@entries, seat.transaction) is some(request)
-          and not matching.suits(request, @bookings, other)
-      }
-    }
+    is_earliest(@entries, @teams, team)
   }
 
   // The steps before a request are tried now, so that nobody waits for a transaction that already
@@ -181,6 +186,7 @@ pub fn Database.match_for(self, asker: Request) -> Match {
 // first.
 fn Database.gather(self, asker: Request) -> List<Text> {
   claim can_end(@entries, result)
+  claim if @waiting.get((asker.game, asker.player)) is some(name) { result.has(name) }
   claim every name in result {
     request_of(@entries, name) is some(request) and request.game == asker.game
   }
@@ -188,6 +194,10 @@ fn Database.gather(self, asker: Request) -> List<Text> {
   var names = List<Text>(), seen = Set.of([asker.player]), players: List<Text> = [asker.player]
   while players.pop() is some(player) {
     invariant can_end(@entries, names)
+    invariant seen.has(asker.player) and every it in seen {
+      if not players.has(it) and @waiting.get((asker.game, it)) is some(found) { names.has(found) }
+    }
+
     invariant players.all_distinct(it => it) and every it in players { seen.has(it) }
     invariant every found in names {
       request_of(@entries, found) is some(request)
@@ -207,9 +217,15 @@ fn Database.gather(self, asker: Request) -> List<Text> {
 }
 
 fn Database.run_alone(self, name: Str) -> Event {
+  claim @entries.get(name) is some(entry) and @is_run_of([name], entry.transaction.steps, result)
+  claim teams_in(result).is_empty()
+  claim if Draft.run failed _ { result is :aborted(_) }
+
   var draft = Draft(@values)
   group: List<Text> = [name]
-  for step in @entry(name).transaction.steps {
+  for at, step in @entry(name).transaction.steps {
+    invariant draft.done == @entry(name).transaction.steps[..at]
+
     draft.run(step) catch e {
       return :aborted(Abort { group, culprit: name, reason: e.reason })
     }
@@ -221,13 +237,28 @@ fn Database.run_alone(self, name: Str) -> Event {
 // The members share one draft, so an abort discards the writes of those who ran before it. Each
 // runs from its first step, since what it saw before it paused may have changed.
 fn Database.run_team(self, team: Team) -> Event {
+  claim @is_run_of(members(team), steps_of(@entries, team.seats, team.time), result)
+  claim if result is :committed(commit) { commit.team == team }
+  claim if Draft.run failed _ { result is :aborted(_) }
+
   var draft = Draft(@values)
   group: List<Text> = team.seats.map(seat => seat.transaction)
-  for seat in team.seats {
+  for at, seat in team.seats {
+    invariant draft.done == steps_of(@entries, team.seats[..at], team.time)
+
     transaction = @entry(seat.transaction).transaction
     remaining = transaction.remaining_steps.map(step => step.filled_in("{team.time}", seat.role))
-    for step in transaction.steps + remaining {
+    own = transaction.steps + remaining
+    prove own == steps_for(@entries, seat, team.time)
+    for count, step in own {
+      invariant draft.done == steps_of(@entries, team.seats[..at], team.time) + own[..count]
+
+      spec tried = draft.done + [step]
       draft.run(step) catch e {
+        spec rest = own[count + 1..] + steps_of(@entries, team.seats[at + 1..], team.time)
+        prove team.seats == team.seats[..at] + [seat] + team.seats[at + 1..]
+        prove tried + rest == steps_of(@entries, team.seats, team.time)
+        proof steps.abort_is_final(@values, tried, rest)
         return :aborted(Abort { group, culprit: seat.transaction, reason: e.reason })
       }
     }
@@ -284,13 +315,6 @@ fn Database.admits_team(self, group: [Text], team: Team) -> Bool {
 // Every change goes through here, whether it's new or is replayed from the journal.
 fn Database.apply(edit self, event: Event) {
   proved require @allows(event)
-  claim event is :committed(_) or identical(@values, old @values)
-
-  // A name is never forgotten, so it can never be run again.
-  claim every name: Text {
-    if (old @entries).has(name) { @entries.has(name) }
-  }
-
   claim @has_recorded(event, old self)
 
   match event {
@@ -304,12 +328,7 @@ fn Database.apply(edit self, event: Event) {
     :committed(commit) => {
       status = if commit.team is some(team) { @add_team(team) } else { Status.committed }
       @finish_all(commit.group, status)
-      for write in commit.writes {
-        match write.value {
-          some(value) => @values[write.key] = value
-          none => _ = @values.swap_remove(write.key)
-        }
-      }
+      steps.apply(edit @values, commit.writes)
     }
     :aborted(abort) => @finish_all(abort.group, :aborted(abort.culprit, abort.reason))
   }

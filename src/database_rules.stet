@@ -16,9 +16,14 @@ spec fn Database.allows(self, event: Event) -> Bool {
   }
 }
 
-// Says what an event does to the transactions and the teams. A whole group gets one status.
+// Says all that an event does. A whole group gets one status.
 spec fn Database.has_recorded(self, event: Event, before: Database) -> Bool {
-  @teams == before.teams + teams_in(event) and match event {
+  has_right_values = match event {
+    :committed(commit) => steps.has_applied(before.values, @values, commit.writes)
+    :arrived(_) | :canceled(_) | :aborted(_) => identical(@values, before.values)
+  }
+
+  has_right_values and @teams == before.teams + teams_in(event) and match event {
     :arrived(transaction) => has_arrived(before.entries, @entries, transaction)
     :canceled(name) => have_ended(before.entries, @entries, [name], :canceled)
     :committed(commit) => {
@@ -116,11 +121,11 @@ spec fn plays_at(teams: [Team], player: Str, start: Time) -> Bool {
 }
 
 // Says that at each earlier time, some member didn't offer to play or already had a team.
-spec fn Database.has_earliest_time(self, at: Int) -> Bool {
-  0 <= at < @teams.size and every other: Time {
-    not other.is_before(@teams[at].time) or any seat in @teams[at].seats {
-      request_of(@entries, seat.transaction) is some(request)
-        and (not matching.offers(request, other) or plays_at(@teams[..at], seat.player, other))
+spec fn is_earliest(entries: Entries, older: [Team], team: Team) -> Bool {
+  every other: Time {
+    not other.is_before(team.time) or any seat in team.seats {
+      request_of(entries, seat.transaction) is some(request)
+        and (not matching.offers(request, other) or plays_at(older, seat.player, other))
     }
   }
 }
@@ -132,4 +137,88 @@ spec fn Database.bears_out(self, name: Str, status: Status) -> Bool {
     :on_team(at) => at < @teams.size and members(@teams[at]).has(name)
     :waiting | :aborted(_, _) | :canceled => true
   }
+}
+
+// ## Steps
+
+// All the steps of these members, in the order that they run.
+spec fn steps_of(entries: Entries, seats: [Seat], start: Time) -> [Step] {
+  seats.flat_map(seat => steps_for(entries, seat, start))
+}
+
+spec fn steps_for(entries: Entries, seat: Seat, start: Time) -> [Step] {
+  entry = entries.get(seat.transaction) else return []
+  entry.transaction.steps
+    + entry.transaction.remaining_steps.map(step => step.filled_in("{start}", seat.role))
+}
+
+// Says that the event ends the whole group, and commits just if all the steps pass.
+spec fn Database.is_run_of(self, group: [Text], all_steps: [Step], event: Event) -> Bool {
+  match event {
+    :committed(commit) => commit.group == group
+      and all_pass(@values, all_steps)
+      and are_writes_of(@values, all_steps, commit.writes)
+    :aborted(abort) =>
+      abort.group == group and group.has(abort.culprit) and not all_pass(@values, all_steps)
+    :arrived(_) | :canceled(_) => false
+  }
+}
+
+spec fn Database.is_outcome_of(self, name: Str, event: Event) -> Bool {
+  entry = @entries.get(name) else return false
+  if event is :committed(commit) and commit.team is some(team) {
+    return members(team).has(name)
+      and @is_run_of(members(team), steps_of(@entries, team.seats, team.time), event)
+  }
+
+  @is_run_of([name], entry.transaction.steps, event) or any team: Team {
+    event is :aborted(_)
+      and @has_room_for(team)
+      and members(team).has(name)
+      and @is_run_of(members(team), steps_of(@entries, team.seats, team.time), event)
+  }
+}
+
+// Says that a newcomer's status accounts for all that has changed since before it arrived.
+spec fn Database.accounts_for(self, name: Str, before: Database) -> Bool {
+  entry = @entries.get(name) else return false
+  own = entry.transaction.steps
+  is_alone = @moved_together(before, [name], entry.status)
+  wrote_nothing = identical(@values, before.values) and @teams == before.teams
+  match entry.status {
+    :waiting => is_alone
+      and wrote_nothing
+      and entry.transaction.request is not none
+      and all_pass(before.values, own)
+    :committed => is_alone and @teams == before.teams and has_run(before.values, @values, own)
+    :on_team(at) => at == before.teams.size
+      and @teams.size == at + 1
+      and @moved_together(before, members(@teams[at]), entry.status)
+      and has_run(before.values, @values, steps_of(@entries, @teams[at].seats, @teams[at].time))
+    :aborted(_, _) => wrote_nothing
+      and ((is_alone and not all_pass(before.values, own)) or any team: Team {
+        is_fair(@entries, team)
+          and members(team).has(name)
+          and @moved_together(before, members(team), entry.status)
+          and not all_pass(before.values, steps_of(@entries, team.seats, team.time))
+      })
+    :canceled => false
+  }
+}
+
+// Says that all of the group have this status, and that no other transaction has changed.
+spec fn Database.moved_together(self, before: Database, group: [Text], status: Status) -> Bool {
+  every name: Text {
+    if group.has(name) {
+      @entries.get(name)?.status == status
+    } else {
+      @entries.get(name) == before.entries.get(name)
+    }
+  }
+}
+
+// Says that none of the steps aborted, and that the values are just as they left them.
+spec fn has_run(before: Values, after: Values, all_steps: [Step]) -> Bool {
+  all_pass(before, all_steps)
+    and every key: Text { after.get(key) == value_after(before, all_steps, key) }
 }

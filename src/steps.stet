@@ -111,7 +111,33 @@ pub spec fn are_writes_of(start: Values, done: [Step], writes: [Write]) -> Bool 
     }
 }
 
+// Says that each key has the value of a write to it, or its old one if there's no such write.
+pub spec fn has_applied(before: Values, after: Values, writes: [Write]) -> Bool {
+  every key: Text {
+    (any write in writes { write.key == key and write.value == after.get(key) })
+      or (after.get(key) == before.get(key) and every write in writes { write.key != key })
+  }
+}
+
+// Once a step aborts, no later one can undo that.
+pub proof fn abort_is_final(start: Values, done: [Step], rest: [Step]) {
+  claim if all_pass(start, done + rest) { all_pass(start, done) }
+}
+
 // ## Running them
+
+pub fn apply(edit values: Values, writes: [Write]) {
+  claim has_applied(old values, values, writes)
+
+  for at, write in writes {
+    invariant has_applied(old values, values, writes[..at])
+
+    match write.value {
+      some(value) => values[write.key] = value
+      none => _ = values.swap_remove(write.key)
+    }
+  }
+}
 
 // Steps see the committed values through a draft, and can change only the draft.
 pub type Draft {
