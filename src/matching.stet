@@ -1,5 +1,5 @@
 // Decides whether a group of requests can be a team, and with what time and roles.
-import graph { Graph }
+import graph
 import ./roles
 import ./times { Availability, Time }
 import ./transactions { Request }
@@ -107,10 +107,53 @@ pub spec fn adds_only(before: Bookings, after: Bookings, team: Team) -> Bool {
   }
 }
 
+// Says that what's reported of the group is so.
+pub spec fn is_true_of(condition: Unmet, group: [Member], asker: Str, bookings: Bookings) -> Bool {
+  match condition {
+    :absent(players) => not players.is_empty()
+      and every player in players { is_absent(group, player) }
+    :uninvited(players) => not players.is_empty() and keep_apart(group, players, asker)
+    :no_shared_time(_) => every start: Time { not suits_all(group, bookings, start) }
+    :too_few_roles(players, offered) => offered.size < players.size
+      and players.all_distinct(player => player)
+      and every player in players {
+        any member in group {
+          member.request.player == player
+            and every role in member.request.roles { offered.has(role) }
+        }
+      }
+  }
+}
+
+pub spec fn is_absent(group: [Member], player: Str) -> Bool {
+  (any member in group { member.request.partners.has(player) }) and not is_present(group, player)
+}
+
+spec fn is_complete(group: [Member]) -> Bool {
+  every member in group {
+    every partner in member.request.partners { is_present(group, partner) }
+  }
+}
+
+pub spec fn is_present(group: [Member], player: Str) -> Bool {
+  any member in group { member.request.player == player }
+}
+
+// Says that these players are members who name only each other, and that the asker isn't one.
+pub spec fn keep_apart(group: [Member], players: [Text], asker: Str) -> Bool {
+  not players.has(asker)
+    and (every player in players { is_present(group, player) })
+    and every member in group {
+      not players.has(member.request.player)
+        or every partner in member.request.partners { players.has(partner) }
+    }
+}
+
 // The group is the asker and whoever can be reached from them by following partners, as far as
 // those are waiting. Earlier members pick their roles first.
 pub fn match_group(group: [Member], asker: Request, bookings: Bookings) -> Match {
   proved require every member in group { member.request.game == asker.game }
+  proved require group.all_distinct(member => member.request.player)
   claim if result is :ready(team) {
     team.seats.size == group.size and has_distinct_roles(team) and every i in 0..group.size {
       team.seats[i].transaction == group[i].transaction
@@ -125,8 +168,11 @@ pub fn match_group(group: [Member], asker: Request, bookings: Bookings) -> Match
     }
   }
 
-  // A group is never kept waiting without a reason.
+  // A group is never kept waiting without a reason, and each reason is true.
   claim if result is :unmet(conditions) { not conditions.is_empty() }
+  claim if result is :unmet(conditions) {
+    every condition in conditions { is_true_of(condition, group, asker.player, bookings) }
+  }
 
   players: List<Text> = group.map(member => member.request.player)
   var unmet = List<Unmet>()
@@ -158,13 +204,8 @@ pub fn match_group(group: [Member], asker: Request, bookings: Bookings) -> Match
 }
 
 fn absent_partners(group: [Member]) -> List<Text> {
-  claim if result.is_empty() {
-    every member in group {
-      every partner in member.request.partners {
-        any other in group { other.request.player == partner }
-      }
-    }
-  }
+  claim every player: Text { result.has(player) == is_absent(group, player) }
+  claim if result.is_empty() { is_complete(group) }
 
   present = Set.of(group.map(member => Text(member.request.player)))
   named = group.flat_map(member => member.request.partners)
@@ -173,14 +214,46 @@ fn absent_partners(group: [Member]) -> List<Text> {
 
 // Returns the members from whom no chain of partners leads to the player.
 fn players_not_asking_for(player: Str, group: [Member]) -> List<Text> {
-  var positions = Map<Text, Int>()
-  for i, member in group { positions[member.request.player] = i }
+  proved require group.all_distinct(member => member.request.player)
+  proved require is_complete(group)
+  claim keep_apart(group, result, player)
 
-  names = Graph.of_lists(group.map(member => member.request.partners.map(name => positions[name])))
+  var named_by = Map<Text, List<Text>>()
+  for at, member in group {
+    invariant every done in group[..at] {
+      is_listed(named_by, done.request.player, done.request.partners)
+    }
 
-  // allow(slow-guard): the list that it checks has one item.
-  asks = names.reversed().reached([positions[player]])
-  positions.keys().filter(name => not asks[positions[name]])
+    for count, partner in member.request.partners {
+      invariant every done in group[..at] {
+        is_listed(named_by, done.request.player, done.request.partners)
+      }
+
+      invariant is_listed(named_by, member.request.player, member.request.partners[..count])
+
+      named_by.get_or_insert(partner, []).push(member.request.player)
+    }
+  }
+
+  asking = graph.reachable([Text(player)], name => named_by.get(name) else [])
+  prove every member in group {
+    every partner in member.request.partners {
+      not asking.has(partner) or asking.has(member.request.player)
+    }
+  }
+
+  aloof = group.map(member => Text(member.request.player)).filter(name => not asking.has(name))
+  prove every name: Text {
+    aloof.has(name) == (is_present(group, name) and not asking.has(name))
+  }
+
+  aloof
+}
+
+spec fn is_listed(named_by: Map<Text, List<Text>>, player: Str, partners: [Text]) -> Bool {
+  every partner in partners {
+    named_by.get(partner) is some(players) and players.has(player)
+  }
 }
 
 fn earliest_time(group: [Member], bookings: Bookings) -> Time? {

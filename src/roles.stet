@@ -11,10 +11,19 @@ pub spec fn is_fair(offers: [List<Text>], roles: [Text]) -> Bool {
     }
 }
 
+pub spec fn is_short(offers: [List<Text>], shortage: Shortage) -> Bool {
+  shortage.roles.size < shortage.members.size
+    and shortage.members.all_distinct(member => member)
+    and every member in shortage.members {
+      member < offers.size and every role in offers[member] { shortage.roles.has(role) }
+    }
+}
+
 // Members pick in order, and each takes the first of their roles that's free. An earlier member
 // only moves to another of their roles if a later one would otherwise have none.
 pub fn assign(offers: [List<Text>]) -> List<Text> {
   claim if succeeds { result.size == offers.size and is_fair(offers, result) }
+  claim if fails shortage { is_short(offers, shortage) }
 
   var roles = List<Text>()
   while roles.size < offers.size { seat_next(offers, edit roles) }
@@ -26,13 +35,26 @@ pub fn assign(offers: [List<Text>]) -> List<Text> {
 fn seat_next(offers: [List<Text>], edit roles: List<Text>) {
   proved require roles.size < offers.size and is_fair(offers, roles)
   claim if succeeds { is_fair(offers, roles) }
+  claim if fails shortage { is_short(offers, shortage) }
 
   var members: List<Size> = [roles.size], wanted_by = Map<Text, Size>(), at = 0
   while at < members.size {
     invariant are_offered(offers, wanted_by)
+    invariant are_holders(members, roles, wanted_by)
+    invariant every done in members[..at] {
+      every role in offers[done] { wanted_by.has(role) }
+    }
 
     member = members[at]
-    for role in offers[member] {
+    for count, role in offers[member] {
+      invariant are_holders(members, roles, wanted_by)
+      invariant at < members.size and members[at] == member
+      invariant every done in members[..at] {
+        every other in offers[done] { wanted_by.has(other) }
+      }
+
+      invariant every other in offers[member][..count] { wanted_by.has(other) }
+
       if wanted_by.has(role) { continue }
       wanted_by[role] = member
       holder = roles.find(role) else return make_moves(offers, edit roles, wanted_by, role)
@@ -47,6 +69,15 @@ fn seat_next(offers: [List<Text>], edit roles: List<Text>) {
 
 spec fn are_offered(offers: [List<Text>], wanted_by: Map<Text, Size>) -> Bool {
   every role, member in wanted_by { member < offers.size and offers[member].has(role) }
+}
+
+// Says that the members are the newcomer, and one holder for each role that's wanted.
+spec fn are_holders(members: [Size], roles: [Text], wanted_by: Map<Text, Size>) -> Bool {
+  members.size == wanted_by.size + 1
+    and members.all_distinct(member => member)
+    and every member in members {
+      member == roles.size or (member < roles.size and wanted_by.has(roles[member]))
+    }
 }
 
 // Gives the free role to whoever wanted it, which frees theirs, and so on back to the newcomer.
