@@ -2,7 +2,7 @@
 part database_rules, proofs/database
 
 import ./events { Abort, Commit, Event }
-import ./matching { Bookings, Match, Member, Seat, Team }
+import ./matching { Bookings, Match, Member, Seat, Team, Unmet }
 import ./steps { Draft, Step, Values, all_pass, are_writes_of, value_after }
 import ./times { Time }
 import ./transactions { Request, Transaction }
@@ -74,7 +74,11 @@ pub type Refusal =
   | already_waiting(game: Text, player: Text, name: Text)
   | already_finished(name: Text)
 
-pub fn Database.new() -> Database { Database {} }
+pub fn Database.new() -> Database {
+  claim result.is_settled()
+
+  Database {}
+}
 
 // Returns the events that it applied. They have to be saved together.
 pub fn Database.submit(edit self, transaction: Transaction) -> List<Event> {
@@ -103,6 +107,9 @@ pub fn Database.submit(edit self, transaction: Transaction) -> List<Event> {
     is_earliest(@entries, @teams[..at], @teams[at])
   }
 
+  // Nobody is left waiting who could play, with any partners, at any time and in any roles.
+  claim if (old self).is_settled() { @is_settled() }
+
   if @entries.get(transaction.name) is some(earlier) {
     if earlier.transaction != transaction { fail Refusal.name_in_use(transaction.name) }
     return []
@@ -118,12 +125,15 @@ pub fn Database.submit(edit self, transaction: Transaction) -> List<Event> {
   prove identical(after_replay(old self, arrival), self)
   prove identical(replayed(old self, [arrival]), self)
   spec arrived = self
+  proof arrival_adds_only_its_own_teams(old self, self, transaction)
   outcome = @settle(transaction.name) else return [arrival]
   @apply(outcome)
   prove identical(after_replay(arrived, outcome), self)
   prove [arrival, outcome][..1] == [arrival]
   proof outcome_is_accounted_for(old self, arrived, self, transaction, outcome)
   proof time_stays_earliest(arrived, self, outcome)
+  proof ending_adds_no_team(arrived, self, outcome)
+  prove not is_waiting(@entries, transaction.name)
   [arrival, outcome]
 }
 
@@ -132,6 +142,7 @@ pub fn Database.cancel(edit self, name: Str) -> List<Event> {
   claim identical(@values, old @values) and @teams == old @teams
   claim if succeeds { identical(replayed(old self, result), self) }
   claim if fails { identical(self, old self) }
+  claim if (old self).is_settled() { @is_settled() }
   claim if is_waiting(old @entries, name) {
     succeeds and have_ended(old @entries, @entries, [name], :canceled)
   } else {
@@ -144,6 +155,7 @@ pub fn Database.cancel(edit self, name: Str) -> List<Event> {
     :committed | :on_team(_) | :aborted(_, _) => fail Refusal.already_finished(name)
     :waiting => {
       @apply(:canceled(name))
+      proof ending_adds_no_team(old self, self, :canceled(name))
       [:canceled(name)]
     }
   }
@@ -158,6 +170,7 @@ fn Database.settle(self, name: Str) -> Event? {
   claim if Draft.run failed _ { result is some(:aborted(_)) }
 
   claim if result is some(event) { @is_outcome_of(name, event) }
+  claim if result is none and @is_settled_without(name) { @is_settled() }
   claim if result is none {
     request_of(@entries, name) is not none and all_pass(@values, @entries[name].transaction.steps)
   }
@@ -178,42 +191,58 @@ fn Database.settle(self, name: Str) -> Event? {
 
 // The request has to be waiting.
 pub fn Database.match_for(self, asker: Request) -> Match {
-  group = @gather(asker).map(name => Member { transaction: name, request: @request(name) })
-  matching.match_group(group, asker, @bookings)
+  claim if result is :ready(team) {
+    can_end(@entries, members(team)) and @has_room_for(team) and is_earliest(@entries, @teams, team)
+  }
+
+  claim if @waiting.get((asker.game, asker.player)) is some(name) {
+    match result {
+      :ready(team) => members(team).has(name)
+      :unmet(_) => not @is_settled_without(name) or @is_settled()
+    }
+  }
+
+  names = @gather(asker)
+  group = names.map(name => Member { transaction: name, request: @request(name) })
+  found = matching.match_group(group, asker, @bookings)
+  proof unmet_rules_out_every_team(self, asker, names, group, found)
+  found
 }
 
 // Follows partners from the asker, and returns the waiting transactions that it finds, oldest
 // first.
 fn Database.gather(self, asker: Request) -> List<Text> {
   claim can_end(@entries, result)
-  claim if @waiting.get((asker.game, asker.player)) is some(name) { result.has(name) }
-  claim every name in result {
-    request_of(@entries, name) is some(request) and request.game == asker.game
-  }
+  claim @is_circle_of(asker, result)
 
   var names = List<Text>(), seen = Set.of([asker.player]), players: List<Text> = [asker.player]
   while players.pop() is some(player) {
-    invariant can_end(@entries, names)
-    invariant seen.has(asker.player) and every it in seen {
-      if not players.has(it) and @waiting.get((asker.game, it)) is some(found) { names.has(found) }
-    }
-
-    invariant players.all_distinct(it => it) and every it in players { seen.has(it) }
-    invariant every found in names {
-      request_of(@entries, found) is some(request)
-        and request.game == asker.game
-        and seen.has(request.player)
-        and not players.has(request.player)
-    }
+    invariant can_end(@entries, names) and is_queue(players, seen) and seen.has(asker.player)
+    invariant @has_visited(asker.game, names, seen, players)
+    invariant @must_include(asker, seen)
 
     name = @waiting.get((asker.game, player)) else continue
     names.push(name)
-    for partner in @request(name).partners {
-      if seen.add(partner) { players.push(partner) }
-    }
+    queue_unseen(@request(name).partners, edit seen, edit players)
   }
 
-  names.sorted_by(name => @entry(name).arrival)
+  prove @is_circle_of(asker, names)
+  spec found = names
+  names.sort_by(name => @entry(name).arrival)
+  prove every name: Text { names.has(name) == found.has(name) }
+  names
+}
+
+fn queue_unseen(partners: [Text], edit seen: Set<Text>, edit players: List<Text>) {
+  proved require is_queue(players, seen)
+  claim is_queue(players, seen) and has_queued(partners, old seen, old players, seen, players)
+
+  for at, partner in partners {
+    invariant is_queue(players, seen)
+    invariant has_queued(partners[..at], old seen, old players, seen, players)
+
+    if seen.add(partner) { players.push(partner) }
+  }
 }
 
 fn Database.run_alone(self, name: Str) -> Event {

@@ -130,6 +130,21 @@ spec fn is_earliest(entries: Entries, older: [Team], team: Team) -> Bool {
   }
 }
 
+// Says that the team could be formed now, from requests that are waiting.
+spec fn Database.could_play(self, team: Team) -> Bool {
+  not team.seats.is_empty()
+    and @has_room_for(team)
+    and every seat in team.seats { is_waiting(@entries, seat.transaction) }
+}
+
+spec fn Database.is_settled(self) -> Bool {
+  every team: Team { not @could_play(team) }
+}
+
+spec fn Database.is_settled_without(self, name: Str) -> Bool {
+  every team: Team { not @could_play(team) or members(team).has(name) }
+}
+
 // Says that the status is true of the transaction, as far as the teams show.
 spec fn Database.bears_out(self, name: Str, status: Status) -> Bool {
   match status {

@@ -43,3 +43,191 @@ proof fn time_stays_earliest(before: Database, after: Database, event: Event) {
     is_earliest(after.entries, after.teams[..at], after.teams[at])
   }
 }
+
+// ## Nobody is left waiting who could play
+
+// Says that the names are of all the waiting requests that a team with the asker would need.
+spec fn Database.is_circle_of(self, asker: Request, names: [Text]) -> Bool {
+  @has_found(names, asker.game, asker.player) and every name in names {
+    request_of(@entries, name) is some(request)
+      and request.game == asker.game
+      and (every partner in request.partners { @has_found(names, asker.game, partner) })
+      and every team: Team {
+        not @could_play_with(asker, team) or team.has_player(request.player)
+      }
+  }
+}
+
+spec fn Database.has_found(self, names: [Text], game: Text, player: Text) -> Bool {
+  name = @waiting.get((game, player)) else return true
+  names.has(name)
+}
+
+spec fn Database.could_play_with(self, asker: Request, team: Team) -> Bool {
+  @could_play(team) and team.game == asker.game and team.has_player(asker.player)
+}
+
+spec fn Database.must_include(self, asker: Request, players: Set<Text>) -> Bool {
+  every team: Team {
+    not @could_play_with(asker, team) or every player in players { team.has_player(player) }
+  }
+}
+
+spec fn is_queue(players: [Text], seen: Set<Text>) -> Bool {
+  players.all_distinct(player => player) and every player in players { seen.has(player) }
+}
+
+spec fn has_queued(
+  partners: [Text],
+  seen_before: Set<Text>,
+  queue_before: [Text],
+  seen: Set<Text>,
+  queue: [Text],
+) -> Bool {
+  every player: Text {
+    is_new = partners.has(player) and not seen_before.has(player)
+    seen.has(player) == (seen_before.has(player) or is_new)
+      and queue.has(player) == (queue_before.has(player) or is_new)
+  }
+}
+
+// Says that the names are just those of the players who have been seen and have left the queue.
+spec fn Database.has_visited(
+  self,
+  game: Text,
+  names: [Text],
+  seen: Set<Text>,
+  queue: [Text],
+) -> Bool {
+  (every player in seen { queue.has(player) or @has_found(names, game, player) })
+    and every name in names {
+      request_of(@entries, name) is some(request)
+        and request.game == game
+        and seen.has(request.player)
+        and not queue.has(request.player)
+        and every partner in request.partners { seen.has(partner) }
+    }
+}
+
+proof fn arrival_adds_only_its_own_teams(
+  before: Database,
+  after: Database,
+  transaction: Transaction,
+) {
+  require after.has_recorded(:arrived(transaction), before)
+  claim if before.is_settled() { after.is_settled_without(transaction.name) }
+
+  prove every team: Team {
+    if after.could_play(team) and not members(team).has(transaction.name) {
+      before.could_play(team)
+    }
+  }
+}
+
+proof fn ending_adds_no_team(before: Database, after: Database, event: Event) {
+  require after.has_recorded(event, before) and event is not :arrived(_)
+  claim every team: Team {
+    if after.could_play(team) { before.could_play(team) }
+  }
+}
+
+proof fn unmet_rules_out_every_team(
+  db: Database,
+  asker: Request,
+  names: [Text],
+  group: [Member],
+  found: Match,
+) {
+  require can_end(db.entries, names) and db.is_circle_of(asker, names)
+  require is_group_of(db.entries, names, group)
+  require if found is :unmet(conditions) {
+    conditions.size > 0 and matching.is_true_of(conditions[0], group, asker.player, db.bookings)
+  }
+
+  claim if found is :unmet(_)
+      and db.waiting.get((asker.game, asker.player)) is some(name)
+      and db.is_settled_without(name) {
+    db.is_settled()
+  }
+
+  if found is :unmet(conditions)
+      and db.waiting.get((asker.game, asker.player)) is some(name)
+      and db.is_settled_without(name) {
+    prove every team: Team { not db.could_play(team) } by {
+      if db.could_play(team) { rules_out(db, asker, names, group, conditions[0], team) }
+    }
+  }
+}
+
+spec fn is_group_of(entries: Entries, names: [Text], group: [Member]) -> Bool {
+  group.size == names.size
+    and every at, member in group { request_of(entries, names[at]) == member.request }
+}
+
+proof fn rules_out(
+  db: Database,
+  asker: Request,
+  names: [Text],
+  group: [Member],
+  condition: Unmet,
+  team: Team,
+) {
+  require can_end(db.entries, names) and db.is_circle_of(asker, names)
+  require is_group_of(db.entries, names, group)
+  require matching.is_true_of(condition, group, asker.player, db.bookings)
+  require db.waiting.get((asker.game, asker.player)) is some(name) and db.is_settled_without(name)
+  claim not db.could_play(team)
+
+  if db.could_play(team) {
+    prove db.could_play_with(asker, team)
+    prove every member in group {
+      any seat in team.seats { matching.meets(team, seat, member.request) }
+    }
+
+    match condition {
+      :absent(players) => prove not matching.is_absent(group, players[0])
+      :uninvited(players) => {
+        rest = Team { ..team, seats: team.seats.filter(seat => players.has(seat.player)) }
+        closed_part_could_play(db, team, players, rest)
+      }
+      :no_shared_time(_) => prove matching.suits_all(group, db.bookings, team.time)
+      :too_few_roles(players, offered) => too_few_roles_seat_nobody(team, players, offered)
+    }
+  }
+}
+
+// Members who name only each other could play without the others.
+proof fn closed_part_could_play(db: Database, team: Team, players: [Text], part: Team) {
+  require db.could_play(team) and players.size > 0 and team.has_player(players[0])
+  require part.game == team.game and part.time == team.time
+  require part.seats == team.seats.filter(seat => players.has(seat.player))
+  require every seat in team.seats {
+    if players.has(seat.player) and request_of(db.entries, seat.transaction) is some(request) {
+      every partner in request.partners { players.has(partner) }
+    }
+  }
+
+  claim db.could_play(part)
+
+  prove team.seats.all_distinct(seat => seat.role)
+  prove part.seats.all_distinct(seat => seat.role)
+  prove every player in players {
+    if team.has_player(player) { part.has_player(player) }
+  }
+}
+
+proof fn too_few_roles_seat_nobody(team: Team, players: [Text], offered: [Text]) {
+  require matching.has_distinct_roles(team) and players.all_distinct(player => player)
+  require every player in players {
+    any seat in team.seats { seat.player == player and offered.has(seat.role) }
+  }
+
+  claim players.size <= offered.size
+
+  pigeonhole(
+    players,
+    player => team.seats.first_where(seat => seat.player == player and offered.has(seat.role))?.role
+      else "",
+    offered,
+  )
+}
