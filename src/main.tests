@@ -65,6 +65,7 @@ test "later commands see what was committed, and why a transaction aborted" with
       == "small: committed\nlarge: aborted: credits/ann is -1, which isn't >= 0\n"
     expect output_of("values credits/") == "credits/ann = 7\ncredits/bob = 13\n"
     expect output_of("values") == "credits/ann = 7\ncredits/bob = 13\nmotto = Play on\n"
+    expect output_of("values ann") == ""
     expect output_of("get motto") == "Play on\n"
     expect output_of("status large") == "large: aborted: credits/ann is -1, which isn't >= 0\n"
     expect output_of("status").lines().size == 3
@@ -217,7 +218,14 @@ test "a week that's saved and replayed at each command is the week that the mode
     with scenarios {
   week = model.compare_with_model(u64(each(0..4)))
   with_machine(() => {
-    for call in week.calls { expect output_of(call.command, call.input) == call.output }
+    if each(true, false) {
+      for call in week.calls { expect output_of(call.command, call.input) == call.output }
+    } else {
+      // It makes no difference if transactions come in one script.
+      for calls in week.calls.chunks_by(call => call.command) {
+        _ = output_of(calls[0].command, calls.map(call => call.input).join("\n"))
+      }
+    }
 
     expect output_of("status") == report.statuses(week.db, week.db.entries.keys())
     expect output_of("teams") == report.teams(week.db)

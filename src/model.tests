@@ -33,6 +33,7 @@ type Action =
   | sign(Int)                     // overwrites the last signature
   | erase                         // removes it
   | take_seat                     // at the agreed time, so it only comes after the request
+  | take_role(player: Text)       // likewise
   | back_out
 
 fn Action.lines(self) -> Text {
@@ -41,6 +42,7 @@ fn Action.lines(self) -> Text {
     :sign(number) => "set signature {number}"
     :erase => "delete signature"
     :take_seat => "add $time 1"
+    :take_role(player) => "add {player}/$role 1"
     :back_out => "abort tired"
   }
 }
@@ -59,6 +61,7 @@ fn perform(actions: [Action], slot: Int?, edit numbers: Numbers) -> Text? {
       :sign(number) => numbers["signature"] = number
       :erase => _ = numbers.swap_remove("signature")
       :take_seat => numbers.increment(slot_text(slot else panic("no time has been agreed")))
+      :take_role(_) => {}  // Several may be fair, so it's counted once the engine has chosen.
       :back_out => return "tired"
     }
   }
@@ -93,7 +96,7 @@ fn SignUp.script(self) -> Text {
 type Model {
   waiting: List<SignUp> = [],
   numbers: Numbers = Map(),
-  endings: Map<Text, Text> = Map(),
+  endings: Map<Text, Text> = Map(),  // in a report's words
   teams: List<(Int, List<SignUp>)> = [],
 }
 
@@ -101,7 +104,7 @@ type Model {
 fn Model.arrive(edit self, sign_up: SignUp) {
   var trial = copy @numbers
   if perform(sign_up.before, none, edit trial) is some(reason) {
-    return @end([sign_up], "aborted by {sign_up.name}: {reason}")
+    return @abort([sign_up], sign_up, reason)
   }
 
   @waiting.push(sign_up)
@@ -117,13 +120,18 @@ fn Model.play(edit self, group: [SignUp], slot: Int) {
   var numbers = copy @numbers
   for member in group {
     if perform(member.before + member.after, slot, edit numbers) is some(reason) {
-      return @end(group, "aborted by {member.name}: {reason}")
+      return @abort(group, member, reason)
     }
   }
 
   @numbers = numbers
   @teams.push((slot, group))
-  @end(group, "on team {@teams.size}")
+  @end(group, "committed on team {@teams.size}, as ROLE at {slot_text(slot)}")
+}
+
+fn Model.abort(edit self, group: [SignUp], culprit: SignUp, reason: Str) {
+  @end(group, "aborted with {culprit.name}: {reason}")
+  @end([culprit], "aborted: {reason}")
 }
 
 fn Model.end(edit self, group: [SignUp], ending: Str) {
@@ -246,30 +254,32 @@ fn Model.expect_report(self, text: Str, names: [Text]) {
 // ## The engine beside the model
 
 fn Model.expect_same_as(self, db: Database) {
-  expect db.values == Map.of_pairs(@numbers.map((key, number) => (Text(key), "{number}")))
-  for name, entry in db.entries {
-    expect (@endings.get(name) else "waiting") == match entry.status {
-      :waiting => "waiting"
-      :committed => "committed"
-      :on_team(at) => "on team {at + 1}"
-      :aborted(culprit, reason) => "aborted by {culprit}: {reason}"
-      :canceled => "canceled"
-    }
-  }
-
+  var numbers = copy @numbers, endings = copy @endings, listing = ""
   expect db.teams.size == @teams.size
   for at, (slot, group) in @teams {
     team = db.teams[at]
-    expect "{team.time}" == slot_text(slot) and team.game == group[0].game
+    chosen: List<Text> = team.seats.map(seat => seat.role)
     expect team.seats.map(seat => seat.transaction) == group.map(member => member.name)
-    expect Set.of(team.seats.map(seat => seat.role)).size == group.size
+    expect Set.of(chosen).size == group.size
+    if first_picks(group) is some(picks) { expect chosen == picks }
+
+    var seats = List<Text>()
     for i, member in group {
-      expect team.seats[i].player == member.player and member.roles.has(team.seats[i].role)
+      expect member.roles.has(chosen[i])
+      seats.push("{member.player} as {chosen[i]}")
+      endings[member.name] = endings[member.name].replace("ROLE", chosen[i])
+      for action in member.after {
+        if action is :take_role(player) { numbers.increment("{player}/{chosen[i]}") }
+      }
     }
 
-    if first_picks(group) is some(picks) { expect team.seats.map(seat => seat.role) == picks }
+    listing.add("team {at + 1} plays {group[0].game} at {slot_text(slot)}: {seats.join(", ")}\n")
   }
 
+  expect report.teams(db) == listing
+  expect db.values == Map.of_pairs(numbers.map((key, number) => (Text(key), "{number}")))
+  expect db.entries.size == endings.size + @waiting.size
+  for name, ending in endings { expect report.statuses(db, [name]) == "{name}: {ending}\n" }
   @expect_report(report.waiting(db), @waiting.map(sign_up => sign_up.name))
 }
 
@@ -292,7 +302,8 @@ fn random_actions(edit rng: random.Rng, player: Str, is_after_request: Bool) -> 
     1 => :erase
     2..=4 => :pay("kitty", rng.below(5) - 2)
     5..=7 => :sign(rng.below(100))
-    8..=11 if is_after_request => :take_seat
+    8..=9 if is_after_request => :take_seat
+    10..=12 if is_after_request => :take_role(player)
     else => :pay(player, rng.below(4))
   })
 }
@@ -387,7 +398,8 @@ test "those runs reach teams of every size, and aborts that take partners along"
 }
 
 test "those runs reach every kind of unmet condition" {
-  reports = List.filled_by(60, seed => report.waiting(compare_with_model(u64(seed)).db)).join("")
+  calls = List.filled_by(60, seed => compare_with_model(u64(seed)).calls).join([])
+  reports = calls.map(call => call.output).join("")
   for words in ["no request", "isn't asked", "already has", "no free time", "need a role"] {
     expect reports.contains(words)
   }

@@ -50,6 +50,7 @@ test "a mistake is reported with its line" {
   expect complaint_about("commit now") == "2: expected `commit`"
   expect complaint_about("put a 1") == "2: `put` isn't a step"
   expect complaint_about("set a") == "2: expected `set KEY VALUE`"
+  expect complaint_about("delete a b") == "2: expected `delete KEY`"
   expect complaint_about("set 'a b' 1") == `2: "a b" has to be one word`
   expect complaint_about("delete ''") == `2: "" has to be one word`
   expect complaint_about("set a 'b") == "2: a quote or an escape isn't finished"
@@ -90,6 +91,12 @@ test "reads a request, and the steps on either side of it" {
   (before, after) = (Step.add("credits", -5), Step.delete("x"))
   expect parse(with_request)
     == [Transaction { name: "ann-raid", steps: [before], request, remaining_steps: [after] }]
+}
+
+test "repeated lines add to the partners and the roles" {
+  split =
+    with_request.replace("bob cy bob", "bob\nwith cy").replace("tank healer", "tank\nas healer")
+  expect parse(split) == parse(with_request)
 }
 
 fn complaint_after(right: Str, wrong: Str) -> Text? {
