@@ -11,3 +11,6 @@ pub Event is Bytes { is_saved = true }
 // A group is a list of transactions' names.
 pub data Commit { group: List<Text>, writes: List<Write>, team: Team? }
 pub data Abort { group: List<Text>, culprit: Text, reason: Text }
+
+// What's read from the journal is what was written to it.
+claim every event: Event { bytes.try_decode<Event>(bytes.encode(event)) == event }

@@ -234,6 +234,29 @@ test "a week that's saved and replayed at each command is the week that the mode
   })
 }
 
+const golden = embed "golden/"
+
+test "a database that the first release wrote is still read, and knows its script" with scenarios {
+  with_machine(() => {
+    for (name, contents) in golden { scenarios.write_file("db/{name}", contents) }
+    statuses = """
+      opening: committed
+      tidy: committed
+      ann-raid: committed on team 1, as healer at 2027-01-13T20:30
+      bob-raid: committed on team 1, as tank at 2027-01-13T20:30
+      ann-chess: aborted with cy-chess: ill at 2027-01-14T20:30
+      cy-chess: aborted: ill at 2027-01-14T20:30
+      cy-raid: waiting
+        no request for raid is waiting from dee or eve
+      dee-raid: canceled
+
+      """
+    expect output_of("status") == statuses
+    expect output_of("submit db/script.txt") == statuses
+    expect output_of("values") == "credits = 5\nmotto = Play on\nplays/2027-01-13T20:30 = healer\n"
+  })
+}
+
 test "no part of a refused script runs" with scenarios {
   with_lounge(() => {
     expect run_command("db submit", input: gift("a", 1) + "oops")

@@ -1,0 +1,1 @@
+‚‡«όϊεΑξτ?Β΅½
