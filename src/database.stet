@@ -98,6 +98,7 @@ pub fn Database.submit(edit self, transaction: Transaction) -> List<Event> {
   // Replaying what's saved gives this very state, and none of it is refused.
   claim if succeeds { identical(replayed(old self, result), self) }
 
+  // A commit has run every step of every member, and a whole group ends the same way.
   claim if succeeds and not (old @entries).has(transaction.name) {
     @accounts_for(transaction.name, old self)
   }
@@ -168,7 +169,6 @@ fn Database.settle(self, name: Str) -> Event? {
   proved require is_waiting(@entries, name)
   claim if result is some(event) { @allows(event) }
   claim if Draft.run failed _ { result is some(:aborted(_)) }
-
   claim if result is some(event) { @is_outcome_of(name, event) }
   claim if result is none and @is_settled_without(name) { @is_settled() }
   claim if result is none {
@@ -298,7 +298,7 @@ fn Database.run_team(self, team: Team) -> Event {
 
 // Applies an event that was saved. It returns false, and changes nothing, if the event would break
 // a rule.
-pub fn Database.replay(edit self, event: Event) -> Bool {
+pub fn Database.replay(edit self, take event: Event) -> Bool {
   claim result == (old self).allows(event)
 
   if not @admits(event) { return false }
@@ -342,16 +342,15 @@ fn Database.admits_team(self, group: [Text], team: Team) -> Bool {
 }
 
 // Every change goes through here, whether it's new or is replayed from the journal.
-fn Database.apply(edit self, event: Event) {
+fn Database.apply(edit self, take event: Event) {
   proved require @allows(event)
   claim @has_recorded(event, old self)
 
-  match event {
+  match take event {
     :arrived(transaction) => {
-      @entries[transaction.name] = Entry { transaction, arrival: @entries.size, status: :waiting }
-      if transaction.request is some(request) {
-        @waiting[(request.game, request.player)] = transaction.name
-      }
+      name = copy transaction.name
+      if transaction.request is some(request) { @waiting[(request.game, request.player)] = name }
+      @entries[name] = Entry { transaction, arrival: @entries.size, status: :waiting }
     }
     :canceled(name) => @finish(name, :canceled)
     :committed(commit) => {
