@@ -237,10 +237,7 @@ fn queue_unseen(partners: [Text], edit seen: Set<Text>, edit players: List<Text>
   proved require is_queue(players, seen)
   claim is_queue(players, seen) and has_queued(partners, old seen, old players, seen, players)
 
-  for at, partner in partners {
-    invariant is_queue(players, seen)
-    invariant has_queued(partners[..at], old seen, old players, seen, players)
-
+  for partner in partners {
     if seen.add(partner) { players.push(partner) }
   }
 }

@@ -46,15 +46,7 @@ fn seat_next(offers: [List<Text>], edit roles: List<Text>) {
     }
 
     member = members[at]
-    for count, role in offers[member] {
-      invariant are_holders(members, roles, wanted_by)
-      invariant at < members.size and members[at] == member
-      invariant every done in members[..at] {
-        every other in offers[done] { wanted_by.has(other) }
-      }
-
-      invariant every other in offers[member][..count] { wanted_by.has(other) }
-
+    for role in offers[member] {
       if wanted_by.has(role) { continue }
       wanted_by[role] = member
       holder = roles.find(role) else return make_moves(offers, edit roles, wanted_by, role)

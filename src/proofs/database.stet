@@ -116,12 +116,6 @@ proof fn arrival_adds_only_its_own_teams(
 ) {
   require after.has_recorded(:arrived(transaction), before)
   claim if before.is_settled() { after.is_settled_without(transaction.name) }
-
-  prove every team: Team {
-    if after.could_play(team) and not members(team).has(transaction.name) {
-      before.could_play(team)
-    }
-  }
 }
 
 proof fn ending_adds_no_team(before: Database, after: Database, event: Event) {
@@ -164,6 +158,8 @@ spec fn is_group_of(entries: Entries, names: [Text], group: [Member]) -> Bool {
     and every at, member in group { request_of(entries, names[at]) == member.request }
 }
 
+// A team that could play has the asker, and so the whole group, and then the condition can't be
+// true. If some of them don't ask for the asker, those could have played before the asker came.
 proof fn rules_out(
   db: Database,
   asker: Request,
@@ -209,7 +205,6 @@ proof fn closed_part_could_play(db: Database, team: Team, players: [Text], part:
 
   claim db.could_play(part)
 
-  prove team.seats.all_distinct(seat => seat.role)
   prove part.seats.all_distinct(seat => seat.role)
   prove every player in players {
     if team.has_player(player) { part.has_player(player) }
