@@ -100,21 +100,56 @@ Groups are meant to be small: reporting on a waiting group of 200 takes 0.2 s, a
 
 ## What's proved, and what's tested
 
-These are proved of what the engine decides, for requests as it has read them:
+### Proved
 
-- Every member of a committed team has the team's one time, which they offered, and a role that they
-  offered and that no teammate has. Every partner that they named is on the team.
-- No earlier time was offered by all of them and free for all of them.
-- Nobody is put on a team at the time of another team of theirs.
-- If a step aborts, the committed values don't change, and no commit is recorded.
-- A transaction whose name has already arrived changes nothing.
+The proofs are about the engine in memory, for transactions as it has read them. They cover the
+calls that return, so they don't rule out a panic. The claims are on `Database` and its `submit` and
+`cancel`, in src/database.stet, and src/database_rules.stet defines their terms.
 
-These are only tested:
+Of every team that the engine holds, whether it has just formed or was replayed from the journal:
 
-- That a group which can play is found and commits with the right writes, and that no outsider joins
-  it. Random weeks of sign-ups are compared with a model that tries every subset of the requests.
-- That kills, power cuts, a failing disk and simultaneous commands lose nothing that was confirmed,
-  and never leave part of a group. These are simulated, and test/kills.sh kills the real program.
-- Reading scripts, what each step does, and the reports, including their unmet conditions.
+- Each member asked for the team's game, offered its one time, and has a role that they offered and
+  that no teammate has. Every partner that they named is on the team.
+- Nobody is on two teams at the same time, and a transaction with a request only commits on a team.
+- A team is never changed or dropped, and a transaction that has ended stays as it ended.
 
-The journal's size and checksum are checked by every command, which refuses a damaged database.
+Of each transaction that's submitted or canceled:
+
+- If it forms a team, then at every earlier time some member didn't offer to play or had a team.
+- Nobody is left waiting who could play: no set of waiting requests has all its partners, a free
+  time in common and a role each. That's true of an empty database, and each submit and cancel keeps
+  it so.
+- If it commits, every step of every member has passed, and the values are just what those steps
+  leave when they run in order, with `set`, `add`, `delete` and `check` as described above.
+- It only aborts if a step of its own or of its group fails. Then no value changes and no team
+  forms.
+- All the members of a group end the same way, and no other transaction changes. A cancel changes
+  only the transaction that it names.
+- If its name has already arrived, it changes nothing, and it's refused if any part differs. The
+  only other refusal of a submit is for a player who's already waiting for that game.
+- The events that are handed over to be saved replay to the very same state, and each one's bytes
+  read back as that event.
+
+Each unmet condition that's found for a group is true of it: a partner is absent, some members name
+only each other, no time suits them all, or some members outnumber the roles that they offer.
+
+### Checked at run time
+
+Every command checks the journal's size and checksum. It also checks each event as it's replayed,
+which is why the rules about teams hold whatever the journal says. A database that fails either is
+refused as damaged. Replay doesn't check again that a time was the earliest, or that the writes were
+right.
+
+### Only tested
+
+- That those events all reach the journal, and that kills, power cuts, a failing disk and
+  simultaneous commands lose nothing that was confirmed, and never leave part of a group. These are
+  simulated, and test/kills.sh kills the real program.
+- That no outsider joins a group, that members run and pick roles oldest first, that `$time` and
+  `$role` are filled in, and which member and reason an abort names.
+- The text of the reports: who is listed, that no unmet condition is left out, and that teams, times
+  and roles are printed as they're kept.
+- Reading scripts and dates, and reading a database that the first release wrote.
+
+For the second and third of those, random weeks of sign-ups are compared with a model that tries
+every subset of the requests (src/model.tests). Some of the weeks are also run through the commands.
