@@ -1,4 +1,6 @@
 // These tests run the real main on a simulated machine.
+import io
+import sim
 import server/scenarios { CommandResult, check_all_or_nothing, check_concurrent, run_command }
 import ./model
 
@@ -349,5 +351,25 @@ test "a cancel beside the last friend's arrival either wins or is refused" with 
     check_concurrent("db submit", "db cancel ann-raid", reads: whole_state, first_input: bob)
   } else {
     check_concurrent("db cancel ann-raid", "db submit", reads: whole_state, second_input: bob)
+  })
+}
+
+// ## A folder that's replaced while it's in use
+
+test "a database that's moved into place during a submit isn't written over" with scenarios {
+  with_lounge(() => {
+    expect run_command("next submit", input: gift("spring", 0)).exit_code == 0
+    _ = sim.pause_at_file_operation(
+      each(1..=40),
+      1m,
+      () => run_command("db submit", input: gift("late", 1)),
+      _ => {
+        io.rename("db", "last")
+        io.rename("next", "db")
+      },
+    )
+
+    folder = if io.exists("next") { "next" } else { "db" }
+    expect run_command("{folder} status spring") == CommandResult { stdout: "spring: committed\n" }
   })
 }
