@@ -1,4 +1,5 @@
 // These tests run the real main on a simulated machine.
+import file_details
 import io
 import sim
 import server/scenarios { CommandResult, check_all_or_nothing, check_concurrent, run_command }
@@ -371,5 +372,49 @@ test "a database that's moved into place during a submit isn't written over" wit
 
     folder = if io.exists("next") { "next" } else { "db" }
     expect run_command("{folder} status spring") == CommandResult { stdout: "spring: committed\n" }
+  })
+}
+
+fn state_of(folder: Str) -> List<CommandResult> {
+  ["status", "values"].map(command => run_command("{folder} {command}"))
+}
+
+test "each command works wholly on one database, whenever another takes its name" with scenarios {
+  (command, input) = each(
+    ("submit", sign_up("bob", "ann", (13, 20), "bard")),
+    ("cancel ann-raid", ""),
+    ("status", ""),
+  )
+
+  (is_linked, operation) = (each(false, true), each(1..=40))
+  with_machine(() => {
+    // Each has a twin, which shows what the command does when it's left alone.
+    script = "{setup}\n{sign_up("ann", "bob", (11, 15), "tank")}"
+    for folder in ["one", "one-twin"] { _ = run_command("{folder} submit", input: script) }
+    for folder in ["two", "two-twin"] {
+      _ = run_command("{folder} submit", input: script.replace("Play on", "Spring") + gift("a", 1))
+    }
+
+    on_one = (run_command("one-twin {command}", input), state_of("one-twin"), state_of("two"))
+    on_two = (run_command("two-twin {command}", input), state_of("one"), state_of("two-twin"))
+
+    if is_linked { file_details.make_symlink("one", "db") } else { io.rename("one", "db") }
+    (ran, swapped) = sim.pause_at_file_operation(
+      operation,
+      1m,
+      () => run_command("db {command}", input),
+      _ => if is_linked {
+        io.remove("db")
+        file_details.make_symlink("two", "db")
+      } else {
+        io.rename("db", "one")
+        io.rename("two", "db")
+      },
+    )
+
+    if operation == 40 { expect swapped is none }  // So no operation was left out.
+
+    states = ["one", "two"].map(name => state_of(if io.exists("./{name}") { name } else { "db" }))
+    expect [on_one, on_two].has((ran, states[0], states[1]))
   })
 }
