@@ -48,5 +48,8 @@
   change, but a power cut before that command has finished can.
 - Nothing is ever removed from the journal, and damage is never repaired. To back up a database that's
   in use, copy `head` first, and then `journal`.
+- If the folder is renamed or replaced, a command that's running finishes on the database that it
+  opened. So restore a backup by moving a folder into place, and not by copying over the files. The
+  folder may be a link, but `head` and `journal` may not.
 - A journal is also damaged if an event in it breaks rule 1, 2 or 5, repeats an arrival, or ends a
   transaction that isn't waiting. So making those rules stricter could refuse an existing database.

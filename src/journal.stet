@@ -4,6 +4,9 @@
 // past the head is left from a crash and can be cut off, while a journal that doesn't match its
 // head has been damaged and is refused. The bytes before the head never change, so readers need no
 // lock.
+//
+// The folder is passed open, and not by its path, since another database may take that path between
+// two calls.
 import bytes { Bytes }
 import crc
 import io
@@ -19,10 +22,10 @@ pub data Damaged { detail: Text }
 pub data Unconfirmed { cause: io.Error }
 
 // Returns all the bytes that have been committed.
-pub fn read(folder: Path) -> List<u8> {
+pub fn read(folder: io.Folder) -> List<u8> {
   // This is asked first, since a writer could make both files between the two calls.
-  has_journal = io.exists("{folder}/journal")
-  saved = io.read("{folder}/head") catch io.Error { reason: :missing, .. } {
+  has_journal = folder.exists("journal")
+  saved = folder.read("head") catch io.Error { reason: :missing, .. } {
     if has_journal { fail Damaged { detail: "its head is missing" } }
     return []
   }
@@ -30,7 +33,7 @@ pub fn read(folder: Path) -> List<u8> {
   head = bytes.try_decode<Head>(saved) else fail Damaged { detail: "its head can't be read" }
   if head == empty_head { return [] }
 
-  var contents = io.read("{folder}/journal")
+  var contents = folder.read("journal")
   if contents.size < head.size { fail Damaged { detail: "its journal has been cut short" } }
   contents.truncate(head.size)
   if crc.crc64(0, contents) != head.checksum {
@@ -41,16 +44,16 @@ pub fn read(folder: Path) -> List<u8> {
 }
 
 // Passes the committed bytes to `decide`, and commits the bytes that it returns after them, all or
-// none. Other writers wait meanwhile. The folder has to exist.
-pub fn append<E>(folder: Path, decide: fn([u8]) -> List<u8> fails E) {
-  _lock = io.lock("{folder}/")
+// none. Other writers wait meanwhile.
+pub fn append<E>(folder: io.Folder, decide: fn([u8]) -> List<u8> fails E) {
+  _lock = folder.lock()
   contents = read(folder)
   added = decide(contents)
 
   // The head is made first, so that a journal without one always means damage.
   if contents.is_empty() { save_head(folder, empty_head) }
 
-  var file = io.open_to_write("{folder}/journal")
+  var file = folder.open_to_write("journal")
   file.resize(contents.size)
   file.write_at(contents.size, added)
   file.sync()
@@ -65,4 +68,4 @@ pub fn append<E>(folder: Path, decide: fn([u8]) -> List<u8> fails E) {
   save_head(folder, head) catch cause { fail Unconfirmed { cause } }
 }
 
-fn save_head(folder: Path, head: Head) { io.save("{folder}/head", bytes.encode(head)) }
+fn save_head(folder: io.Folder, head: Head) { folder.save("head", bytes.encode(head)) }

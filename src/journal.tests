@@ -2,23 +2,22 @@ import system { FakeDisk }
 
 with Fs, Disk, FileInfo, FileControl = FakeDisk.new()
 
-fn add(text: Str) {
-  io.make_folders("db")
-  append("db", _ => copy text.bytes)
-}
+fn db() -> io.Folder { io.Folder.open_or_create("db") }
+
+fn add(text: Str) { append(db(), _ => copy text.bytes) }
 
 test "appends are read back in order" {
-  expect read("db").is_empty()
+  expect read(db()).is_empty()
   add("one ")
   add("")
   add("two")
-  expect read("db") == "one two".bytes
+  expect read(db()) == "one two".bytes
 }
 
 test "what a crash left past the head is ignored, and then cut off" {
   add("one ")
   io.save("db/journal", "one half of a long rec")
-  expect read("db") == "one ".bytes
+  expect read(db()) == "one ".bytes
   add("two")
   expect io.read("db/journal") == "one two".bytes
 }
@@ -31,7 +30,7 @@ test "a changed or lost byte is refused, and nothing is written over it" {
   if each(true, false) { contents[at] ^= u8(1) << each(0..8) } else { contents.truncate(at) }
   io.save(path, contents)
 
-  expect read("db") fails Damaged { .. }
+  expect read(db()) fails Damaged { .. }
   expect add("three") fails Damaged { .. }
   expect io.read(path) == contents
 }
@@ -55,5 +54,5 @@ test "a power cut leaves all of an append or none, and all if it was confirmed" 
   add("two") catch _ { is_confirmed = false }
   Disk.restart(each(0..10))
 
-  expect read("db") == (before + "two").bytes or (not is_confirmed and read("db") == before.bytes)
+  expect read(db()) == (before + "two").bytes or (not is_confirmed and read(db()) == before.bytes)
 }

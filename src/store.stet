@@ -7,18 +7,22 @@ import ./journal { Damaged }
 
 pub data NoDatabase {}
 
-pub fn create(folder: Path) { io.make_folders(folder) }
+pub fn create(path: Path) { io.make_folders(path) }
 
-pub fn load(folder: Path) -> Database {
+pub fn load(path: Path) -> Database {
+  folder = io.Folder.open_to_read(path) catch io.Error { reason: :missing, .. } {
+    fail NoDatabase {}
+  }
+
   saved = journal.read(folder)
   if saved.is_empty() { fail NoDatabase {} }
   replay(saved)
 }
 
 // Saves all the events that `act` returns, or none of them, and returns the database as it left it.
-pub fn change<E>(folder: Path, act: fn(edit Database) -> List<Event> fails E) -> Database {
+pub fn change<E>(path: Path, act: fn(edit Database) -> List<Event> fails E) -> Database {
   var db = Database()
-  journal.append(folder, saved => {
+  journal.append(io.Folder.open_to_edit(path), saved => {
     db = replay(saved)
     var added = List<u8>()
     for event in act(edit db) { bytes.encode_to(event, edit added) }

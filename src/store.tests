@@ -3,8 +3,7 @@ import system { FakeDisk }
 with Fs, Disk, FileInfo, FileControl = FakeDisk.new()
 
 fn save_raw(saved: [u8]) {
-  create("db")
-  journal.append("db", _ => copy saved)
+  journal.append(io.Folder.open_or_create("db"), _ => copy saved)
 }
 
 test "a journal with a good checksum is refused if an event can't be read, or breaks the rules" {
