@@ -10,6 +10,7 @@
 import bytes { Bytes }
 import crc
 import io
+import system
 
 data Head { size: Size, checksum: u64 }
 Head is Bytes { is_saved = true }
@@ -25,7 +26,7 @@ pub data Unconfirmed { cause: io.Error }
 pub fn read(folder: io.Folder) -> List<u8> {
   // This is asked first, since a writer could make both files between the two calls.
   has_journal = folder.exists("journal")
-  saved = folder.read("head") catch io.Error { reason: :missing, .. } {
+  saved = read_start(folder, "head") catch io.Error { reason: :missing, .. } {
     if has_journal { fail Damaged { detail: "its head is missing" } }
     return []
   }
@@ -33,14 +34,20 @@ pub fn read(folder: io.Folder) -> List<u8> {
   head = bytes.try_decode<Head>(saved) else fail Damaged { detail: "its head can't be read" }
   if head == empty_head { return [] }
 
-  var contents = folder.read("journal")
+  contents = read_start(folder, "journal", head.size)
   if contents.size < head.size { fail Damaged { detail: "its journal has been cut short" } }
-  contents.truncate(head.size)
   if crc.crc64(0, contents) != head.checksum {
     fail Damaged { detail: "its journal doesn't match its checksum" }
   }
 
   contents
+}
+
+// Reads bytes that never change. `Folder.read` would give up if writers kept touching the file.
+fn read_start(folder: io.Folder, name: Str, max_bytes: Int = system.no_limit) -> List<u8> {
+  file = folder.open(name)
+  file.read_exact(0, min(file.size(), max_bytes))
+    else fail Damaged { detail: "its {name} has been cut short" }
 }
 
 // Passes the committed bytes to `decide`, and commits the bytes that it returns after them, all or
