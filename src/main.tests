@@ -418,3 +418,20 @@ test "each command works wholly on one database, whenever another takes its name
     expect [on_one, on_two].has((ran, states[0], states[1]))
   })
 }
+
+// ## A power cut after a report
+
+test "a team that was listed after its submit was killed survives a power cut" with scenarios {
+  with_ann_waiting(bob => {
+    _ = sim.pause_at_file_operation(
+      each(1..=60),
+      1m,
+      () => run_command("db submit", input: bob),
+      writer => sim.kill(writer),
+    )
+
+    listed = output_of("teams")
+    scenarios.power_loss()
+    expect output_of("teams") == listed
+  })
+}
