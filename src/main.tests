@@ -435,3 +435,28 @@ test "a team that was listed after its submit was killed survives a power cut" w
     expect output_of("teams") == listed
   })
 }
+
+test "no answer is taken back by a power cut, whenever the last writer was killed" with scenarios {
+  (question, operation) = (each("status", "values", "cancel ann-raid"), each(1..=45))
+  with_ann_waiting(bob => {
+    (command, input) = each(
+      ("submit", bob),
+      ("submit", bob.replace("add seats/$time 1", "abort ill")),
+      ("cancel ann-raid", ""),
+    )
+
+    (_, killed) = sim.pause_at_file_operation(
+      operation,
+      1m,
+      () => run_command("db {command}", input),
+      writer => sim.kill(writer),
+    )
+
+    if operation == 45 { expect killed is none }  // So no operation was left out.
+
+    // A refusal is an answer too, as when a cancel is told that it's too late.
+    answer = run_command("db {question}")
+    scenarios.power_loss()
+    expect run_command("db {question}") == answer
+  })
+}
