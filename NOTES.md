@@ -22,7 +22,7 @@
 3. If anyone in my group aborts, none of our writes commit.
 4. We get the earliest time that works for all of us, and we aren't left waiting if we could play.
 5. I'm never on two teams at the same time, and nobody on my team has my role.
-6. A kill loses no team and no waiting request that was reported, and never leaves half a group.
+6. A kill or a power cut takes back nothing that was reported, and never leaves half a group.
 7. Sending my transaction again never runs it twice.
 
 ## Other rules
@@ -44,8 +44,7 @@
 - In a step, a `$` before a letter has to begin `$time` or `$role`, even in quotes.
 - Numbers have 64 bits. A sum that overflows aborts, as does arithmetic on a value that's no number.
 - Players aren't authenticated. Whoever can write to the folder can sign up or cancel for anyone.
-- A report can show another command's change just before it's durable. A kill can't undo that
-  change, but a power cut before that command has finished can.
+- A report syncs the folder first, and fails if the disk does, unless the disk is just read-only.
 - Nothing is ever removed from the journal, and damage is never repaired. To back up a database that's
   in use, copy `head` first, and then `journal`.
 - If the folder is renamed or replaced, a command that's running finishes on the database that it

@@ -22,7 +22,7 @@ pub data Damaged { detail: Text }
 // The head may have been replaced, so the append may or may not last.
 pub data Unconfirmed { cause: io.Error }
 
-// Returns all the bytes that have been committed.
+// Returns all the bytes that have been committed, which a power cut can't then take back.
 pub fn read(folder: io.Folder) -> List<u8> {
   // This is asked first, since a writer could make both files between the two calls.
   has_journal = folder.exists("journal")
@@ -30,6 +30,10 @@ pub fn read(folder: io.Folder) -> List<u8> {
     if has_journal { fail Damaged { detail: "its head is missing" } }
     return []
   }
+
+  // This head's writer may not have synced its name yet, and never will if it was killed. A disk
+  // that has gone read-only can't be synced, but its data is still wanted.
+  folder.sync() catch io.Error { reason: :read_only, .. } {}
 
   head = bytes.try_decode<Head>(saved) else fail Damaged { detail: "its head can't be read" }
   if head == empty_head { return [] }
@@ -65,8 +69,8 @@ pub fn append<E>(folder: io.Folder, decide: fn([u8]) -> List<u8> fails E) {
   file.write_at(contents.size, added)
   file.sync()
 
-  // This is saved even if nothing was added, since the last writer may have been killed before its
-  // head was durable, and our caller is about to confirm that writer's work.
+  // This is saved even if nothing was added, since the disk may have failed as the last writer
+  // saved its head, and our caller is about to confirm that writer's work.
   head = Head {
     size: contents.size + added.size,
     checksum: crc.crc64(crc.crc64(0, contents), added),

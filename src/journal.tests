@@ -56,3 +56,12 @@ test "a power cut leaves all of an append or none, and all if it was confirmed" 
 
   expect read(db()) == (before + "two").bytes or (not is_confirmed and read(db()) == before.bytes)
 }
+
+test "a read fails if it can't be made durable, unless the disk is read-only" {
+  add("one")
+  folder = io.Folder.open_to_read("db")
+  Disk.sync_yielding.answer_next(:failed(:read_only))
+  expect read(folder) == "one".bytes
+  Disk.sync_yielding.answer_next(:failed(:full))
+  expect read(folder) fails io.Error { reason: :full, .. }
+}
