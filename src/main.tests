@@ -460,3 +460,12 @@ test "no answer is taken back by a power cut, whenever the last writer was kille
     expect run_command("db {question}") == answer
   })
 }
+
+// ## Whether there's a database
+
+test "a first script with no transactions makes an empty database" with scenarios {
+  with_machine(() => {
+    expect submit_script("# Nobody has signed up yet.") == ""
+    expect output_of("teams") == ""
+  })
+}
