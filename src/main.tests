@@ -469,3 +469,19 @@ test "a first script with no transactions makes an empty database" with scenario
     expect output_of("teams") == ""
   })
 }
+
+test "every command agrees that there's a database just if a submit has succeeded" with scenarios {
+  with_machine(() => {
+    if each(false, true) { io.make_folders("db") }
+    script: Text? = each(none, "", "oops", gift("a", 0), gift("a", 0) + gift("a", 1))
+    is_made = script is some(text) and run_command("db submit", input: text).exit_code == 0
+    for command in ["cancel x", "teams", "waiting", "status", "status x", "get x", "values"] {
+      ran = run_command("db {command}")
+      if is_made {
+        expect ran.exit_code == if command.ends_with(" x") { 1 } else { 0 }
+      } else {
+        expect ran == complaint(3, "there's no database in db")
+      }
+    }
+  })
+}
