@@ -59,7 +59,7 @@ plays/ann/2027-01-13T20:00 = healer
 
 | `entangle DB …` | What it does |
 |-|-|
-| `submit [SCRIPT]` | Runs a script, from a file or standard input. It makes the folder DB if needed. |
+| `submit [SCRIPT]` | Runs a script, from a file or standard input. It makes the database if needed. |
 | `cancel NAME` | Withdraws a waiting transaction. Its partners go on waiting. |
 | `teams` | Lists the teams that have formed. |
 | `waiting` | Lists the waiting transactions, each with its unmet conditions. |

@@ -17,18 +17,22 @@ Head is Bytes { is_saved = true }
 
 const empty_head = Head { size: 0, checksum: 0 }
 
+// This stands in until the first append has finished. No journal could have its checksum.
+const unborn_head = Head { size: 0, checksum: 1 }
+
 pub data Damaged { detail: Text }
 
 // The head may have been replaced, so the append may or may not last.
 pub data Unconfirmed { cause: io.Error }
 
-// Returns all the bytes that have been committed, which a power cut can't then take back.
-pub fn read(folder: io.Folder) -> List<u8> {
+// Returns all the bytes that have been committed, which a power cut can't then take back. It's
+// none until an append has finished, even one of no bytes.
+pub fn read(folder: io.Folder) -> List<u8>? {
   // This is asked first, since a writer could make both files between the two calls.
   has_journal = folder.exists("journal")
   saved = read_start(folder, "head") catch io.Error { reason: :missing, .. } {
     if has_journal { fail Damaged { detail: "its head is missing" } }
-    return []
+    return none
   }
 
   // This head's writer may not have synced its name yet, and never will if it was killed. A disk
@@ -36,6 +40,7 @@ pub fn read(folder: io.Folder) -> List<u8> {
   folder.sync() catch io.Error { reason: :read_only, .. } {}
 
   head = bytes.try_decode<Head>(saved) else fail Damaged { detail: "its head can't be read" }
+  if head == unborn_head { return none }
   if head == empty_head { return [] }
 
   contents = read_start(folder, "journal", head.size)
@@ -56,14 +61,15 @@ fn read_start(folder: io.Folder, name: Str, max_bytes: Int = system.no_limit) ->
 
 // Passes the committed bytes to `decide`, and commits the bytes that it returns after them, all or
 // none. Other writers wait meanwhile.
-pub fn append<E>(folder: io.Folder, decide: fn([u8]) -> List<u8> fails E) {
+pub fn append<E>(folder: io.Folder, decide: fn([u8]?) -> List<u8> fails E) {
   _lock = folder.lock()
-  contents = read(folder)
-  added = decide(contents)
+  saved = read(folder)
+  added = decide(saved)
 
   // The head is made first, so that a journal without one always means damage.
-  if contents.is_empty() { save_head(folder, empty_head) }
+  if saved is none { save_head(folder, unborn_head) }
 
+  contents: [u8] = saved else []
   var file = folder.open_to_write("journal")
   file.resize(contents.size)
   file.write_at(contents.size, added)

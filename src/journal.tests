@@ -7,7 +7,9 @@ fn db() -> io.Folder { io.Folder.open_or_create("db") }
 fn add(text: Str) { append(db(), _ => copy text.bytes) }
 
 test "appends are read back in order" {
-  expect read(db()).is_empty()
+  expect read(db()) is none
+  add("")
+  expect read(db()) == "".bytes
   add("one ")
   add("")
   add("two")
@@ -47,14 +49,15 @@ test "a lost file isn't taken for an empty database" {
 }
 
 test "a power cut leaves all of an append or none, and all if it was confirmed" {
-  before = each("", "one ")
-  if not before.is_empty() { add(before) }
+  before: Text? = each(none, "", "one ")
+  if before is some(text) { add(text) }
   Disk.power_loss_after = each(0..25)
   var is_confirmed = true
   add("two") catch _ { is_confirmed = false }
   Disk.restart(each(0..10))
 
-  expect read(db()) == (before + "two").bytes or (not is_confirmed and read(db()) == before.bytes)
+  after = read(db()).map(contents => contents.utf8_lossy())
+  expect after == "{before else ""}two" or (not is_confirmed and after == before)
 }
 
 test "a read fails if it can't be made durable, unless the disk is read-only" {

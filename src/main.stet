@@ -54,7 +54,10 @@ fn main() -> u8 {
 fn run(folder: Path, command: Command) -> Text {
   match command {
     :submit(file) => submit(folder, io.reader_or_stdin(file?.path()).read_all())
-    :cancel(name) => report.statuses(store.change(folder, (edit db) => db.cancel(name)), [name])
+    :cancel(name) => {
+      db = store.change(folder, may_create: false, (edit db) => db.cancel(name))
+      report.statuses(db, [name])
+    }
     :teams => report.teams(store.load(folder))
     :waiting => report.waiting(store.load(folder))
     :status(names) => status(folder, names)
@@ -69,9 +72,8 @@ fn run(folder: Path, command: Command) -> Text {
 
 fn submit(folder: Path, text: [u8]) -> Text {
   transactions = script.parse(text)
-  store.create(folder)
   var applied = List<Event>()
-  db = store.change(folder, (edit db) => {
+  db = store.change(folder, may_create: true, (edit db) => {
     for transaction in transactions { applied.append(db.submit(transaction)) }
     applied
   })

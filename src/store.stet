@@ -7,23 +7,29 @@ import ./journal { Damaged }
 
 pub data NoDatabase {}
 
-pub fn create(path: Path) { io.make_folders(path) }
-
 pub fn load(path: Path) -> Database {
   folder = io.Folder.open_to_read(path) catch io.Error { reason: :missing, .. } {
     fail NoDatabase {}
   }
 
-  saved = journal.read(folder)
-  if saved.is_empty() { fail NoDatabase {} }
-  replay(saved)
+  replay(journal.read(folder) else fail NoDatabase {})
 }
 
 // Saves all the events that `act` returns, or none of them, and returns the database as it left it.
-pub fn change<E>(path: Path, act: fn(edit Database) -> List<Event> fails E) -> Database {
+pub fn change<E>(
+  path: Path,
+  may_create: Bool,
+  act: fn(edit Database) -> List<Event> fails E,
+) -> Database {
+  if may_create { io.make_folders(path) }
+  folder = io.Folder.open_to_edit(path) catch io.Error { reason: :missing, .. } {
+    fail NoDatabase {}
+  }
+
   var db = Database()
-  journal.append(io.Folder.open_to_edit(path), saved => {
-    db = replay(saved)
+  journal.append(folder, saved => {
+    if saved is none and not may_create { fail NoDatabase {} }
+    db = replay(saved else [])
     var added = List<u8>()
     for event in act(edit db) { bytes.encode_to(event, edit added) }
     added

@@ -14,5 +14,5 @@ test "a journal with a good checksum is refused if an event can't be read, or br
 
   save_raw(saved)
   expect load("db") fails Damaged { detail }
-  expect change("db", (edit _) => []) fails Damaged { detail }
+  expect change("db", may_create: true, (edit _) => []) fails Damaged { detail }
 }
