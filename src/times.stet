@@ -46,18 +46,16 @@ pub fn earliest(players: [Availability]) -> Time? {
     if is_workable(players, other) { result is some(chosen) and not other.is_before(chosen) }
   }
 
-  // Any workable time is in one of the first player's spans.
-  spans = players[0].offered
+  spans = shared_spans(players)
   var best: Time? = none
   for at, span in spans {
     invariant every other: Time {
-      if is_workable(players, other)
-          and (any done in spans[..at] { covers(done, other.day, other.minute) }) {
+      if is_free(players, other) and has_time(spans[..at], other) {
         best is some(chosen) and not other.is_before(chosen)
       }
     }
 
-    found = earliest_in(span, players) else continue
+    found = first_free(span, players) else continue
     if best is some(so_far) and so_far.is_before(found) { continue }
     best = found
   }
@@ -65,28 +63,96 @@ pub fn earliest(players: [Availability]) -> Time? {
   best
 }
 
-// This skips over the days that somebody rules out, so a span of years costs no more than one of
-// days.
-fn earliest_in(span: Span, players: [Availability]) -> Time? {
-  claim if result is some(chosen) { is_workable(players, chosen) }
+spec fn has_time(spans: [Span], start: Time) -> Bool {
+  any span in spans { covers(span, start.day, start.minute) }
+}
+
+// Returns the times that all the players offer, whether or not they're booked.
+fn shared_spans(players: [Availability]) -> List<Span> {
+  require not players.is_empty()
+  claim every start: Time {
+    has_time(result, start) == every player in players { has_time(player.offered, start) }
+  }
+
+  var spans = copy players[0].offered
+  for at in 1..players.size {
+    invariant every start: Time {
+      has_time(spans, start) == every player in players[..at] { has_time(player.offered, start) }
+    }
+
+    spans = overlap(in_order(spans), in_order(players[at].offered))
+  }
+
+  spans
+}
+
+// Sorts by the time of day, and then by the first day.
+fn in_order(spans: [Span]) -> List<Span> {
+  claim is_in_order(result)
+  claim every start: Time { has_time(result, start) == has_time(spans, start) }
+
+  spans.sorted_by(span => (span.minute, span.first_day))
+}
+
+spec fn is_in_order(spans: [Span]) -> Bool {
+  every later in 0..spans.size {
+    every earlier in 0..later {
+      (spans[earlier].minute, spans[earlier].first_day)
+        <= (spans[later].minute, spans[later].first_day)
+    }
+  }
+}
+
+// Returns the times that are in both lists, in one pass over them.
+fn overlap(left: [Span], right: [Span]) -> List<Span> {
+  proved require is_in_order(left) and is_in_order(right)
+  claim every start: Time {
+    has_time(result, start) == (has_time(left, start) and has_time(right, start))
+  }
+
+  var both = List<Span>(), i = 0, j = 0
+  while i < left.size and j < right.size {
+    invariant 0 <= i <= left.size and 0 <= j <= right.size
+    invariant every start: Time {
+      (has_time(left, start) and has_time(right, start))
+        == (has_time(both, start) or (has_time(left[i..], start) and has_time(right[j..], start)))
+    }
+
+    (a, b) = (left[i], right[j])
+    (first_day, last_day) = (max(a.first_day, b.first_day), min(a.last_day, b.last_day))
+    if a.minute == b.minute and first_day <= last_day {
+      both.push(Span { first_day, last_day, minute: a.minute })
+    }
+
+    // The span that ends first shares nothing new with the rest of the other list.
+    if (a.minute, a.last_day) < (b.minute, b.last_day) { i += 1 } else { j += 1 }
+  }
+
+  both
+}
+
+// Returns the span's first time at which none of the players has a team.
+fn first_free(span: Span, players: [Availability]) -> Time? {
+  claim if result is some(chosen) {
+    covers(span, chosen.day, chosen.minute) and is_free(players, chosen)
+  }
+
   claim every other: Time {
-    if is_workable(players, other) and covers(span, other.day, other.minute) {
+    if covers(span, other.day, other.minute) and is_free(players, other) {
       result is some(chosen) and not other.is_before(chosen)
     }
   }
 
-  var day = span.first_day
-  while day <= span.last_day {
-    invariant every other: Time {
-      if is_workable(players, other) and covers(span, other.day, other.minute) { day <= other.day }
-    }
-
+  for day in span.first_day..=span.last_day {
     start = Time { day, minute: span.minute }
-    objector = players.first_where(player => not player.allows(start)) else return start
-    day = try objector.next_chance(start)
+    if is_free(players, start) { return start }
   }
 
   none
+}
+
+fn is_free(players: [Availability], start: Time) -> Bool {
+  players.all(player => not player.booked.has(start))
 }
 
 pub fn Availability.allows(self, start: Time) -> Bool {
@@ -96,23 +162,4 @@ pub fn Availability.allows(self, start: Time) -> Bool {
     and @offered.any(
       span => span.minute == start.minute and span.first_day <= start.day <= span.last_day
     )
-}
-
-// Returns the first later day on which this time of day is offered.
-fn Availability.next_chance(self, start: Time) -> DayNumber? {
-  claim if result is some(day) { day > start.day }
-  claim every other: Time {
-    if can_play(self, other) and other.minute == start.minute and other.day > start.day {
-      result is some(day) and day <= other.day
-    }
-  }
-
-  var next: DayNumber? = none
-  for span in @offered {
-    if span.minute != start.minute or span.last_day <= start.day { continue }
-    day = max(span.first_day, start.day + 1)
-    next = min(next else day, day)
-  }
-
-  next
 }
