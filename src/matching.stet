@@ -113,7 +113,9 @@ pub spec fn is_true_of(condition: Unmet, group: [Member], asker: Str, bookings: 
     :absent(players) => not players.is_empty()
       and every player in players { is_absent(group, player) }
     :uninvited(players) => not players.is_empty() and keep_apart(group, players, asker)
-    :no_shared_time(_) => every start: Time { not suits_all(group, bookings, start) }
+    :no_shared_time(players) => (every player: Text {
+      players.has(player) == is_present(group, player)
+    }) and every start: Time { not suits_all(group, bookings, start) }
     :too_few_roles(players, offered) => offered.size < players.size
       and players.all_distinct(player => player)
       and every player in players {
