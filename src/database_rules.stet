@@ -189,6 +189,7 @@ spec fn Database.is_outcome_of(self, name: Str, event: Event) -> Bool {
   @is_run_of([name], entry.transaction.steps, event) or any team: Team {
     event is :aborted(_)
       and @has_room_for(team)
+      and is_earliest(@entries, @teams, team)
       and members(team).has(name)
       and @is_run_of(members(team), steps_of(@entries, team.seats, team.time), event)
   }
@@ -213,6 +214,8 @@ spec fn Database.accounts_for(self, name: Str, before: Database) -> Bool {
     :aborted(_, _) => wrote_nothing
       and ((is_alone and not all_pass(before.values, own)) or any team: Team {
         is_fair(@entries, team)
+          and (every seat in team.seats { not plays_at(@teams, seat.player, team.time) })
+          and is_earliest(@entries, @teams, team)
           and members(team).has(name)
           and @moved_together(before, members(team), entry.status)
           and not all_pass(before.values, steps_of(@entries, team.seats, team.time))
