@@ -14,6 +14,16 @@
   no length, so only the very same time is ruled out.
 - **How does a request say which of a partner's sign-ups it means?** By a game's name. A player may
   wait for any number of games, but has one waiting request for each.
+- **May a team get a time that has passed?** Yes, if it's the earliest that everyone offered. The
+  engine never reads the clock, so a request doesn't expire. Skipping past times would need the
+  lounge's time zone.
+- **If a step fails at the earliest time, is a later one tried?** No, the group aborts. So
+  `check room/$time missing` aborts when the room is taken, and doesn't look for a free evening.
+- **Should a step be able to hold a plain `$` before a letter?** It can't today, even in quotes, so a
+  player named `Ke$ha` can sign up, but can't have a key in that name. An escape such as `$$` would
+  change what some scripts mean.
+- **Who may sign up or cancel for a player?** Anyone who can write to the folder. Players aren't
+  authenticated.
 
 ## Rules that must always hold
 
@@ -27,8 +37,7 @@
 
 ## Other rules
 
-- Times are the lounge's own, with no zone. The engine never reads the clock, so a request doesn't
-  expire, and a past time is chosen if it's the earliest that everyone offered.
+- Times are the lounge's own, with no zone.
 - The steps before a request are also tried when it arrives. If they abort, the transaction aborts
   alone, and its partners go on waiting.
 - An abort or a cancel is final. To try again, send a transaction with a new name.
@@ -41,9 +50,9 @@
   player for one game refuses the whole script. Layout and comments don't count as contents.
 - Names, roles and keys are single words, and are compared exactly, so `Ann` isn't `ann`. No word
   may have a control character.
-- In a step, a `$` before a letter has to begin `$time` or `$role`, even in quotes.
+- In a step, a `$` before an ASCII letter has to begin `$time` or `$role`.
 - Numbers have 64 bits. A sum that overflows aborts, as does arithmetic on a value that's no number.
-- Players aren't authenticated. Whoever can write to the folder can sign up or cancel for anyone.
+- A database exists once a submit has succeeded, even one with no transactions.
 - A report syncs the folder first, and fails if the disk does, unless the disk is just read-only.
 - Nothing is ever removed from the journal, and damage is never repaired. To back up a database that's
   in use, copy `head` first, and then `journal`.

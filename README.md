@@ -96,7 +96,8 @@ nothing. When its group matches, each member runs from its first step on the lat
 member first. If any of them aborts, they all do. NOTES.md has the finer rules.
 
 Every command reads the whole history into memory, which takes about 0.2 s for 120,000 transactions.
-Groups are meant to be small: reporting on a waiting group of 200 takes 0.2 s, and on one of 500, 5 s.
+Groups are meant to be small. Reporting on a waiting group takes up to 1 s for 200 members, and 20 s
+for 500, if each offers as many roles.
 
 ## What's proved, and what's tested
 
@@ -121,8 +122,8 @@ Of each transaction that's submitted or canceled:
   it so.
 - If it commits, every step of every member has passed, and the values are just what those steps
   leave when they run in order, with `set`, `add`, `delete` and `check` as described above.
-- It only aborts if a step of its own or of its group fails. Then no value changes and no team
-  forms.
+- It only aborts if a step of its own fails, or one of its group's does at their earliest free time.
+  Then no value changes and no team forms.
 - All the members of a group end the same way, and no other transaction changes. A cancel changes
   only the transaction that it names.
 - If its name has already arrived, it changes nothing, and it's refused if any part differs. The
@@ -137,19 +138,20 @@ only each other, no time suits them all, or some members outnumber the roles tha
 
 Every command checks the journal's size and checksum. It also checks each event as it's replayed,
 which is why the rules about teams hold whatever the journal says. A database that fails either is
-refused as damaged. Replay doesn't check again that a time was the earliest, or that the writes were
-right.
+refused as damaged. Replay doesn't check again that a time was the earliest, that the writes were
+right, or that nobody was left waiting who could play.
 
 ### Only tested
 
 - That those events all reach the journal, and that kills, power cuts, a failing disk and
-  simultaneous commands lose nothing that was confirmed, and never leave part of a group. These are
-  simulated, and test/kills.sh kills the real program.
+  simultaneous commands lose nothing that was reported, and never leave part of a group. These are
+  simulated, as is a folder that's replaced during a command. test/kills.sh kills the real program.
 - That no outsider joins a group, that members run and pick roles oldest first, that `$time` and
   `$role` are filled in, and which member and reason an abort names.
 - The text of the reports: who is listed, that no unmet condition is left out, and that teams, times
   and roles are printed as they're kept.
 - Reading scripts and dates, and reading a database that the first release wrote.
+- That long lists of dates and times are matched quickly.
 
 For the second and third of those, random weeks of sign-ups are compared with a model that tries
 every subset of the requests (src/model.tests). Some of the weeks are also run through the commands.
