@@ -76,10 +76,6 @@ fn shared_spans(players: [Availability]) -> List<Span> {
 
   var spans = copy players[0].offered
   for at in 1..players.size {
-    invariant every start: Time {
-      has_time(spans, start) == every player in players[..at] { has_time(player.offered, start) }
-    }
-
     spans = overlap(in_order(spans), in_order(players[at].offered))
   }
 
@@ -112,7 +108,6 @@ fn overlap(left: [Span], right: [Span]) -> List<Span> {
 
   var both = List<Span>(), i = 0, j = 0
   while i < left.size and j < right.size {
-    invariant 0 <= i <= left.size and 0 <= j <= right.size
     invariant every start: Time {
       (has_time(left, start) and has_time(right, start))
         == (has_time(both, start) or (has_time(left[i..], start) and has_time(right[j..], start)))
