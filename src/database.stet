@@ -44,22 +44,15 @@ pub type Database {
   // A transaction with a request only ever commits on a team, where it has a seat.
   claim every name, entry in @entries { @bears_out(name, entry.status) }
 
-  // Nobody is on two teams at the same time.
+  // Nobody is on two teams in the same minute.
   claim every later in 0..@teams.size {
-    every earlier in 0..later {
-      @teams[earlier].time != @teams[later].time
-        or every seat in @teams[later].seats { not @teams[earlier].has_player(seat.player) }
-    }
+    every earlier in 0..later { not clash(@teams[earlier], @teams[later]) }
   }
 
   // The bookings leave out no team, and have nothing else.
-  claim every team in @teams {
-    every seat in team.seats { matching.is_booked(@bookings, seat.player, team.time) }
-  }
-
   claim every player: Text {
-    every start: Time {
-      if matching.is_booked(@bookings, player, start) { plays_at(@teams, player, start) }
+    every minute: Int {
+      matching.is_booked(@bookings, player, minute) == plays_in(@teams, player, minute)
     }
   }
 
@@ -360,8 +353,7 @@ fn Database.apply(edit self, take event: Event) {
 }
 
 fn Database.add_team(edit self, team: Team) -> Status {
-  proved require is_fair(@entries, team)
-  proved require every seat in team.seats { not plays_at(@teams, seat.player, team.time) }
+  proved require @has_room_for(team)
 
   matching.book(edit @bookings, team)
   @teams.push(team)

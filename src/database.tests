@@ -64,6 +64,7 @@ test "a name is refused if any part of its transaction differs, however that one
     ("19:00", "19:01"),
     ("tank bard", "tank"),
     ("tank bard", "bard tank"),
+    ("with bob", "with bob\nlasting 1"),
     ("add y 1", "add y 2"),
     ("add y 1", ""),
   )
@@ -146,4 +147,19 @@ test "a team isn't replayed at the time of a member's other team" {
   _ = database.run(raid)
   events = elsewhere.run(raid.replace("begin ", "begin second-"))
   expect events.map(event => database.replay(event)) == [true, true, false]
+}
+
+test "a team isn't replayed if it's shorter than a member asked, or runs into their other team" {
+  var database = Database(), elsewhere = Database()
+  _ = database.run((ann_raid + bob_raid).replace("19:00", "20:00").replace("begin ", "begin late-"))
+  [first, second, :committed(fair)] = elsewhere.run(
+    ann_raid.replace("with bob", "with bob\nlasting 60") + bob_raid
+  )[..] else panic("no team")
+  expect database.replay(first) and database.replay(second)
+
+  var commit = copy fair
+  edit team = commit.team else panic("no team")
+  team.length = each(none, 59, 61)
+  expect not database.replay(:committed(commit))
+  expect database.replay(:committed(fair))
 }

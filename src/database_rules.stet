@@ -113,20 +113,35 @@ spec fn is_fair(entries: Entries, team: Team) -> Bool {
 
 spec fn Database.has_room_for(self, team: Team) -> Bool {
   is_fair(@entries, team)
-    and every seat in team.seats { not matching.is_booked(@bookings, seat.player, team.time) }
+    and every seat in team.seats { matching.is_free(@bookings, seat.player, team.period()) }
 }
 
-spec fn plays_at(teams: [Team], player: Str, start: Time) -> Bool {
-  any team in teams { team.time == start and team.has_player(player) }
+// Says that the two need the same player in some minute.
+spec fn clash(one: Team, other: Team) -> Bool {
+  (any minute: Int { one.period().has(minute) and other.period().has(minute) })
+    and any seat in other.seats { one.has_player(seat.player) }
 }
 
-// Says that at each earlier time, some member didn't offer to play or already had a team.
+spec fn plays_in(teams: [Team], player: Str, minute: Int) -> Bool {
+  any team in teams { team.period().has(minute) and team.has_player(player) }
+}
+
+// Says that the team's members could have had this start instead, beside the older teams.
+spec fn would_do(entries: Entries, older: [Team], team: Team, start: Time) -> Bool {
+  period = start.lasting(team.minutes())
+  every seat in team.seats {
+    request_of(entries, seat.transaction) is some(request)
+      and matching.offers(request, start)
+      and every minute: Int {
+        not (period.has(minute) and plays_in(older, seat.player, minute))
+      }
+  }
+}
+
+// Says that no earlier start would do.
 spec fn is_earliest(entries: Entries, older: [Team], team: Team) -> Bool {
   every other: Time {
-    not other.is_before(team.time) or any seat in team.seats {
-      request_of(entries, seat.transaction) is some(request)
-        and (not matching.offers(request, other) or plays_at(older, seat.player, other))
-    }
+    not (other.is_before(team.time) and would_do(entries, older, team, other))
   }
 }
 
@@ -214,7 +229,7 @@ spec fn Database.accounts_for(self, name: Str, before: Database) -> Bool {
     :aborted(_, _) => wrote_nothing
       and ((is_alone and not all_pass(before.values, own)) or any team: Team {
         is_fair(@entries, team)
-          and (every seat in team.seats { not plays_at(@teams, seat.player, team.time) })
+          and (every other in @teams { not clash(other, team) })
           and is_earliest(@entries, @teams, team)
           and members(team).has(name)
           and @moved_together(before, members(team), entry.status)

@@ -355,6 +355,63 @@ test "a cancel beside the last friend's arrival either wins or is refused" with 
   })
 }
 
+// ## Lengths and tables
+
+// The terms are lines of the request, or steps after it, with "; " between them.
+fn ask(player: Str, game: Str, partners: Str, role: Str, terms: Str) -> Text {
+  """
+    begin {player}-{game}
+      request {game} for {player}
+        with {partners}
+        as {role}
+        {terms.replace("; ", "\n")}
+    commit
+
+    """
+}
+
+test "a team's members are busy for the longest length that any of them gave" with scenarios {
+  with_machine(() => {
+    script = ask("ann", "raid", "bob", "tank", "on 2027-01-13 at 19:00; lasting 120")
+      + ask("bob", "raid", "ann", "healer", "on 2027-01-13 at 19:00; lasting 180")
+      + ask("ann", "chess", "cy", "white", "on 2027-01-13 at 18:01 19:01 21:59 22:00; lasting 60")
+      + ask("cy", "chess", "ann", "black", "on 2027-01-13 at 18:01 19:01 21:59 22:00")
+      + ask("bob", "darts", "dee", "first", "on 2027-01-13 at 21:59 22:00")
+      + ask("dee", "darts", "bob", "second", "on 2027-01-13 at 21:59 22:00")
+      + ask("dee", "go", "eve", "black", "on 2027-01-13 at 21:01 21:30 22:01; lasting 60")
+      + ask("eve", "go", "dee", "white", "on 2027-01-13 at 21:01 21:30 22:01")
+      + ask("bob", "pool", "eve", "spots", "on 2027-01-13 at 18:00 18:30; lasting 60")
+      + ask("eve", "pool", "bob", "stripes", "on 2027-01-13 at 18:00 18:30")
+    expect submit_script(script) == """
+      ann-raid: committed on team 1, as tank at 2027-01-13T19:00 until 22:00
+      bob-raid: committed on team 1, as healer at 2027-01-13T19:00 until 22:00
+      ann-chess: committed on team 2, as white at 2027-01-13T22:00 until 23:00
+      cy-chess: committed on team 2, as black at 2027-01-13T22:00 until 23:00
+      bob-darts: committed on team 3, as first at 2027-01-13T22:00
+      dee-darts: committed on team 3, as second at 2027-01-13T22:00
+      dee-go: committed on team 4, as black at 2027-01-13T22:01 until 23:01
+      eve-go: committed on team 4, as white at 2027-01-13T22:01 until 23:01
+      bob-pool: committed on team 5, as spots at 2027-01-13T18:00 until 19:00
+      eve-pool: committed on team 5, as stripes at 2027-01-13T18:00 until 19:00
+
+      """
+
+    longer = ask("ann", "raid", "bob", "tank", "on 2027-01-13 at 19:00; lasting 180")
+    expect run_command("db submit", input: longer)
+      == complaint(1, "ann-raid is already the name of a different transaction")
+  })
+}
+
+test "a team may play from the calendar's first minute, or past its last" with scenarios {
+  (day, start) = each(("0000-01-01", "00:00"), ("9999-12-31", "23:59"))
+  with_machine(() => {
+    terms = "on {day} at {start}; lasting 1440"
+    _ = submit_script(ask("ann", "go", "bob", "a", terms) + ask("bob", "go", "ann", "b", terms))
+    sheet = "team 1 plays go at {day}T{start} until {start}: ann as a, bob as b\n"
+    expect output_of("teams") == sheet
+  })
+}
+
 // ## A folder that's replaced while it's in use
 
 test "a database that's moved into place during a submit isn't written over" with scenarios {

@@ -1,17 +1,23 @@
 // Decides whether a group of requests can be a team, and with what time and roles.
 import graph
+import ./diary { Diary, Period }
 import ./roles
-import ./times { Availability, Time }
+import ./times { Availability, Length, Time }
 import ./transactions { Request }
 
 pub data Member { transaction: Str, request: read Request }
 
-// The times at which each player already has a team.
-pub type Bookings = Map<Text, Set<Time>>
+// The minutes in which each player already has a team.
+pub type Bookings = Map<Text, Diary>
 
 // A team has one time, so its members can't be given different ones.
-pub data Team { game: Text, time: Time, seats: List<Seat> }
+pub data Team { game: Text, time: Time, seats: List<Seat>, length: Length? = none }
 pub data Seat { transaction: Text, player: Text, role: Text }
+
+// A team with no length plays for just its starting minute.
+pub fn Team.minutes(self) -> Length { @length else 1 }
+
+pub fn Team.period(self) -> Period { @time.lasting(@minutes()) }
 
 // Each case lists the players that it's about.
 pub type Unmet =
@@ -22,22 +28,35 @@ pub type Unmet =
 
 pub type Match = ready(Team) | unmet(List<Unmet>)
 
-const no_times = Set<Time>()
+const empty_diary = Diary()
 
-pub spec fn is_booked(bookings: Bookings, player: Str, start: Time) -> Bool {
-  bookings.get(player) is some(booked) and booked.has(start)
+pub spec fn is_booked(bookings: Bookings, player: Str, minute: Int) -> Bool {
+  bookings.get(player) is some(booked) and booked.is_busy(minute)
+}
+
+pub spec fn is_free(bookings: Bookings, player: Str, period: Period) -> Bool {
+  every minute: Int {
+    not (period.has(minute) and is_booked(bookings, player, minute))
+  }
 }
 
 pub spec fn offers(request: Request, start: Time) -> Bool {
   any span in request.times { times.covers(span, start.day, start.minute) }
 }
 
-pub spec fn suits(request: Request, bookings: Bookings, start: Time) -> Bool {
-  offers(request, start) and not is_booked(bookings, request.player, start)
+pub spec fn is_long_enough(length: Length, request: Request) -> Bool {
+  wanted = request.length else return true
+  wanted <= length
 }
 
-pub spec fn suits_all(group: [Member], bookings: Bookings, start: Time) -> Bool {
-  every member in group { suits(member.request, bookings, start) }
+pub spec fn suits(request: Request, bookings: Bookings, start: Time, length: Length) -> Bool {
+  offers(request, start)
+    and is_long_enough(length, request)
+    and is_free(bookings, request.player, start.lasting(length))
+}
+
+pub spec fn suits_all(group: [Member], bookings: Bookings, start: Time, length: Length) -> Bool {
+  every member in group { suits(member.request, bookings, start, length) }
 }
 
 // Says that the seat and its team are all that the request asked for.
@@ -46,6 +65,7 @@ pub spec fn meets(team: Team, seat: Seat, request: Request) -> Bool {
     and seat.player == request.player
     and request.roles.has(seat.role)
     and offers(request, team.time)
+    and is_long_enough(team.minutes(), request)
     and every partner in request.partners { team.has_player(partner) }
 }
 
@@ -64,7 +84,7 @@ pub fn Team.can_seat(self, at: Size, request: Request, bookings: Bookings) -> Bo
   require at < @seats.size
   claim result
     == (meets(self, @seats[at], request)
-      and not is_booked(bookings, request.player, @time)
+      and is_free(bookings, request.player, @period())
       and every earlier in 0..at { @seats[earlier].role != @seats[at].role })
 
   seat = @seats[at]
@@ -72,38 +92,22 @@ pub fn Team.can_seat(self, at: Size, request: Request, bookings: Bookings) -> Bo
     and seat.player == request.player
     and request.roles.has(seat.role)
     and @seats[..at].all(earlier => earlier.role != seat.role)
-    and availability(request, bookings).allows(@time)
+    and (request.length else 1) <= @minutes()
+    and availability(request, bookings).allows(@time, @minutes())
     and request.partners.all(partner => @seats.any(other => other.player == partner))
 }
 
 pub fn book(edit bookings: Bookings, team: Team) {
-  claim every seat in team.seats { is_booked(bookings, seat.player, team.time) }
-  claim keeps_all(old bookings, bookings)
-  claim adds_only(old bookings, bookings, team)
-
-  for at, seat in team.seats {
-    invariant every done in team.seats[..at] { is_booked(bookings, done.player, team.time) }
-    invariant keeps_all(old bookings, bookings) and adds_only(old bookings, bookings, team)
-
-    bookings.get_or_insert(seat.player, Set()).add(team.time)
-  }
-}
-
-pub spec fn keeps_all(before: Bookings, after: Bookings) -> Bool {
-  every player: Text {
-    every start: Time {
-      not is_booked(before, player, start) or is_booked(after, player, start)
+  claim every player: Text {
+    every minute: Int {
+      is_booked(bookings, player, minute)
+        == (is_booked(old bookings, player, minute)
+          or (team.has_player(player) and team.period().has(minute)))
     }
   }
-}
 
-pub spec fn adds_only(before: Bookings, after: Bookings, team: Team) -> Bool {
-  every player: Text {
-    every start: Time {
-      if is_booked(after, player, start) and not is_booked(before, player, start) {
-        start == team.time and team.has_player(player)
-      }
-    }
+  for seat in team.seats {
+    bookings.get_or_insert(seat.player, Diary()).book(team.period())
   }
 }
 
@@ -115,7 +119,10 @@ pub spec fn is_true_of(condition: Unmet, group: [Member], asker: Str, bookings: 
     :uninvited(players) => not players.is_empty() and keep_apart(group, players, asker)
     :no_shared_time(players) => (every player: Text {
       players.has(player) == is_present(group, player)
-    }) and every start: Time { not suits_all(group, bookings, start) }
+    })
+      and every start: Time {
+        every length: Length { not suits_all(group, bookings, start, length) }
+      }
     :too_few_roles(players, offered) => offered.size < players.size
       and players.all_distinct(player => player)
       and every player in players {
@@ -160,15 +167,17 @@ pub fn match_group(group: [Member], asker: Request, bookings: Bookings) -> Match
     team.seats.size == group.size and has_distinct_roles(team) and every i in 0..group.size {
       team.seats[i].transaction == group[i].transaction
         and meets(team, team.seats[i], group[i].request)
-        and not is_booked(bookings, team.seats[i].player, team.time)
+        and is_free(bookings, team.seats[i].player, team.period())
     }
   }
 
   claim if result is :ready(team) {
     every other: Time {
-      if suits_all(group, bookings, other) { not other.is_before(team.time) }
+      if suits_all(group, bookings, other, team.minutes()) { not other.is_before(team.time) }
     }
   }
+
+  claim if result is :ready(team) { is_longest(group, team.length) }
 
   // A group is never kept waiting without a reason, and each reason is true.
   claim if result is :unmet(conditions) { not conditions.is_empty() }
@@ -187,7 +196,8 @@ pub fn match_group(group: [Member], asker: Request, bookings: Bookings) -> Match
     if not aloof.is_empty() { unmet.push(:uninvited(aloof)) }
   }
 
-  start = earliest_time(group, bookings)
+  length = longest(group)
+  start = earliest_time(group, bookings, length else 1)
   if start is none { unmet.push(:no_shared_time(players)) }
 
   assigned = roles.assign(group.map(member => member.request.roles)) catch shortage {
@@ -202,7 +212,7 @@ pub fn match_group(group: [Member], asker: Request, bookings: Bookings) -> Match
     Seat { transaction: group[i].transaction, player: group[i].request.player, role: assigned[i] }
   })
 
-  :ready(Team { game: asker.game, time, seats })
+  :ready(Team { game: asker.game, time, seats, length })
 }
 
 fn absent_partners(group: [Member]) -> List<Text> {
@@ -258,15 +268,31 @@ spec fn is_listed(named_by: Map<Text, List<Text>>, player: Str, partners: [Text]
   }
 }
 
-fn earliest_time(group: [Member], bookings: Bookings) -> Time? {
-  claim if result is some(start) { suits_all(group, bookings, start) }
+// Says that it's the longest length that any member gave, or none if none did.
+pub spec fn is_longest(group: [Member], length: Length?) -> Bool {
+  minutes = length else return every member in group { member.request.length is none }
+  (any member in group { member.request.length == minutes })
+    and every member in group { is_long_enough(minutes, member.request) }
+}
+
+fn longest(group: [Member]) -> Length? {
+  claim is_longest(group, result)
+
+  group.filter_map(member => member.request.length).max()
+}
+
+fn earliest_time(group: [Member], bookings: Bookings, length: Length) -> Time? {
+  proved require every member in group { is_long_enough(length, member.request) }
+  claim if result is some(start) { suits_all(group, bookings, start, length) }
   claim every other: Time {
-    if suits_all(group, bookings, other) { result is some(start) and not other.is_before(start) }
+    if suits_all(group, bookings, other, length) {
+      result is some(start) and not other.is_before(start)
+    }
   }
 
-  times.earliest(group.map(member => availability(member.request, bookings)))
+  times.earliest(group.map(member => availability(member.request, bookings)), length)
 }
 
 fn availability(request: Request, bookings: Bookings) -> Availability {
-  Availability { offered: request.times, booked: bookings.get(request.player) else no_times }
+  Availability { offered: request.times, booked: bookings.get(request.player) else empty_diary }
 }

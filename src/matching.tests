@@ -28,8 +28,9 @@ test "a ring of friends gets its earliest time, and a role each" {
   expect team.seats.map(seat => "{seat.player} {seat.role}").join(", ")
     == "ann healer, bob tank, cy bard"
 
-  expect match_of([ann, bob, cy], Map.of_pairs([("cy", Set.of([evening(2)]))]))
-    == :ready(Team { ..team, time: evening(3) })
+  var bookings: Bookings = Map()
+  book(edit bookings, Team { ..team, seats: team.seats[2..] })
+  expect match_of([ann, bob, cy], bookings) == :ready(Team { ..team, time: evening(3) })
 }
 
 test "every unmet condition is listed" {

@@ -15,6 +15,12 @@ const slots = List.filled_by(days.size * hours.size, slot => slot)
 
 fn slot_text(slot: Int) -> Text { "{days[slot / hours.size]}T{hours[slot % hours.size]}" }
 
+// Most of these end just as one of the hours begins, or a minute after.
+const lengths = [1, 300, 570, 571, 870, 871, 1440]
+
+// In minutes from the first day's midnight.
+fn slot_start(slot: Int) -> Int { slot / hours.size * 1440 + [570, 1140][slot % hours.size] }
+
 // Some hours on a range of days. The numbers are positions in `days` and `hours`.
 data Offer { first: Int, last: Int, at: List<Int> }
 
@@ -77,6 +83,7 @@ data SignUp {
   partners: List<Text>,
   offers: List<Offer>,
   roles: List<Text>,
+  length: Int?,
   after: List<Action>,
 }
 
@@ -88,16 +95,33 @@ fn SignUp.script(self) -> Text {
         with {@partners.join(" ")}
         {@offers.map(offer => offer.line()).join("\n")}
         as {@roles.join(" ")}
+        {@length.map(minutes => "lasting {minutes}") else ""}
       {@after.map(action => action.lines()).join("\n")}
     commit
     """
+}
+
+data Game { slot: Int, group: List<SignUp> }
+
+fn Game.length(self) -> Int? { @group.filter_map(member => member.length).sorted().last() }
+
+fn Game.last_minute(self) -> Int { slot_start(@slot) + (@length() else 1) - 1 }
+
+fn Game.overlaps(self, other: Game) -> Bool {
+  max(slot_start(@slot), slot_start(other.slot)) <= min(@last_minute(), other.last_minute())
+}
+
+fn Game.when(self) -> Text {
+  if @length() is none { return slot_text(@slot) }
+  end = @last_minute() + 1
+  "{slot_text(@slot)} until {(end / 60 % 24).zero_pad(2)}:{(end % 60).zero_pad(2)}"
 }
 
 type Model {
   waiting: List<SignUp> = [],
   numbers: Numbers = Map(),
   endings: Map<Text, Text> = Map(),  // in a report's words
-  teams: List<(Int, List<SignUp>)> = [],
+  teams: List<Game> = [],
 }
 
 // Looks at every subset of the waiting requests, and not only at the newcomer's friends.
@@ -112,21 +136,22 @@ fn Model.arrive(edit self, sign_up: SignUp) {
     is_smallest = has_all_partners(group) and subsets(group).count(has_all_partners) == 1
     if not is_smallest or not has_roles(group, []) { continue }
     slot = slots.first_where(it => @is_workable(group, it)) else continue
-    @play(group, slot)
+    @play(Game { slot, group })
   }
 }
 
-fn Model.play(edit self, group: [SignUp], slot: Int) {
+fn Model.play(edit self, game: Game) {
+  group = game.group
   var numbers = copy @numbers
   for member in group {
-    if perform(member.before + member.after, slot, edit numbers) is some(reason) {
+    if perform(member.before + member.after, game.slot, edit numbers) is some(reason) {
       return @abort(group, member, reason)
     }
   }
 
   @numbers = numbers
-  @teams.push((slot, group))
-  @end(group, "committed on team {@teams.size}, as ROLE at {slot_text(slot)}")
+  @teams.push(game)
+  @end(group, "committed on team {@teams.size}, as ROLE at {game.when()}")
 }
 
 fn Model.abort(edit self, group: [SignUp], culprit: SignUp, reason: Str) {
@@ -140,7 +165,7 @@ fn Model.end(edit self, group: [SignUp], ending: Str) {
 }
 
 fn Model.is_workable(self, group: [SignUp], slot: Int) -> Bool {
-  busy = @teams.filter(team => team.0 == slot).flat_map(team => team.1)
+  busy = @teams.filter(team => team.overlaps(Game { slot, group })).flat_map(team => team.group)
   group.all(member => {
     member.offers.any(offer => offer.has(slot)) and busy.all(other => other.player != member.player)
   })
@@ -256,8 +281,8 @@ fn Model.expect_report(self, text: Str, names: [Text]) {
 fn Model.expect_same_as(self, db: Database) {
   var numbers = copy @numbers, endings = copy @endings, listing = ""
   expect db.teams.size == @teams.size
-  for at, (slot, group) in @teams {
-    team = db.teams[at]
+  for at, game in @teams {
+    (team, group) = (db.teams[at], game.group)
     chosen: List<Text> = team.seats.map(seat => seat.role)
     expect team.seats.map(seat => seat.transaction) == group.map(member => member.name)
     expect Set.of(chosen).size == group.size
@@ -273,7 +298,7 @@ fn Model.expect_same_as(self, db: Database) {
       }
     }
 
-    listing.add("team {at + 1} plays {group[0].game} at {slot_text(slot)}: {seats.join(", ")}\n")
+    listing.add("team {at + 1} plays {group[0].game} at {game.when()}: {seats.join(", ")}\n")
   }
 
   expect report.teams(db) == listing
@@ -319,6 +344,7 @@ fn random_sign_up(edit rng: random.Rng, name: Str) -> SignUp {
     partners: some_of(edit rng, others, 2),
     offers: List.filled_by(1 + rng.below(3), _ => random_offer(edit rng)),
     roles: some_of(edit rng, role_names.map(role => Text(role)), 3),
+    length: if rng.below(3) == 0 { lengths[rng.below(lengths.size)] } else { none },
     after: random_actions(edit rng, player, is_after_request: true),
   }
 }

@@ -1,7 +1,8 @@
 // The text that the commands print.
 import ./database { Database, Refusal }
 import ./events { Event }
-import ./matching { Unmet }
+import ./matching { Team, Unmet }
+import ./times
 import ./transactions { Request, Transaction }
 
 // Says how the script's transactions stand, and any earlier ones that ended along with them.
@@ -39,11 +40,21 @@ fn status(db: Database, name: Str) -> Text {
       team = db.teams[at]
       seat =
         team.seats.first_where(seat => seat.transaction == name) else panic("a member has a seat")
-      "committed on team {at + 1}, as {seat.role} at {team.time}"
+      "committed on team {at + 1}, as {seat.role} {booking(team)}"
     }
     :aborted(culprit, reason) if culprit == name => "aborted: {reason}"
     :aborted(culprit, reason) => "aborted with {culprit}: {reason}"
   }
+}
+
+// As in "at 2027-01-13T23:00 until 01:30".
+fn booking(team: Team) -> Text {
+  var text = "at {team.time}"
+  if team.length is some(length) {
+    text.add(" until {times.clock((team.time.minute + length) % (24 * 60))}")
+  }
+
+  text
 }
 
 fn explain(condition: Unmet, request: Request) -> Text {
@@ -67,7 +78,7 @@ pub fn teams(db: Database) -> Text {
   var text = ""
   for at, team in db.teams {
     seats = team.seats.map(seat => "{seat.player} as {seat.role}")
-    text.add("team {at + 1} plays {team.game} at {team.time}: {seats.join(", ")}\n")
+    text.add("team {at + 1} plays {team.game} {booking(team)}: {seats.join(", ")}\n")
   }
 
   text

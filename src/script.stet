@@ -2,7 +2,7 @@
 import shlex
 import time { Date, DayNumber }
 import ./steps { Comparison, Condition, Step }
-import ./times { Minute, Span }
+import ./times { Length, Minute, Span }
 import ./transactions { Request, Transaction }
 
 pub data SyntaxError { line: Int, message: Text }
@@ -52,7 +52,8 @@ fn parse_transaction(first: Line, edit lines: Deque<Line>) -> Transaction {
         if transaction.request is not none { fail line.error("{name} already has a request") }
         transaction.request = parse_request(line, edit lines)
       }
-      "with" | "on" | "as" => fail line.error("`{line.keyword}` belongs directly below a request")
+      "with" | "on" | "as" | "lasting" =>
+        fail line.error("`{line.keyword}` belongs directly below a request")
       else => {
         step = parse_step(line)
         is_after_request = transaction.request is not none
@@ -72,11 +73,16 @@ fn parse_transaction(first: Line, edit lines: Deque<Line>) -> Transaction {
 fn parse_request(first: Line, edit lines: Deque<Line>) -> Request {
   [game, "for", player] = first.operands[..] else fail first.expected("request GAME for PLAYER")
   var partners = Set<Text>(), spans = List<Span>(), roles = Set<Text>()
+  var length: Length? = none
   while lines.first() is some(line) {
     match line.keyword {
       "with" => partners.extend(line.operands.map(word => line.name(word)))
       "on" => spans.append(parse_spans(line))
       "as" => roles.extend(line.operands.map(word => line.name(word)))
+      "lasting" => {
+        if length is not none { fail line.error("the request already has a length") }
+        length = parse_length(line)
+      }
       else => break
     }
 
@@ -97,6 +103,7 @@ fn parse_request(first: Line, edit lines: Deque<Line>) -> Request {
     partners: partners.keys(),
     times: spans,
     roles: roles.keys(),
+    length,
   }
 }
 
@@ -112,6 +119,12 @@ fn parse_spans(line: Line) -> List<Span> {
     if last_day < first_day { fail line.error("`{word}` ends before it begins") }
     minutes.map(minute => Span { first_day, last_day, minute })
   })
+}
+
+fn parse_length(line: Line) -> Length {
+  [word] = line.operands[..] else fail line.expected("lasting MINUTES")
+  if word.to_int() is some(number) and Length.of(number) is some(length) { return length }
+  fail line.error("`{word}` isn't a whole number of minutes from 1 to 1440")
 }
 
 fn parse_step(line: Line) -> Step {

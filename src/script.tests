@@ -119,6 +119,25 @@ test "a mistake in a request is reported with its line" {
   }
 }
 
+test "a length goes anywhere in a request" {
+  (line, length) = (each("with bob", "as tank", "on 1970-01-02", "delete x"), each(1, 90, 1440))
+  [transaction] = parse(with_request.replace(line, "lasting {length}\n{line}"))[..] else panic("no")
+  expect transaction.request?.length == length
+}
+
+test "a mistake in a length is reported with its line" {
+  expect complaint_after("delete x", each("lasting", "lasting 60 90", "lasting 2 hours"))
+    == "8: expected `lasting MINUTES`"
+  expect complaint_after("delete x", "lasting 60\nlasting 60")
+    == "9: the request already has a length"
+  expect complaint_after("delete x", "delete x\nlasting 60")
+    == "9: `lasting` belongs directly below a request"
+  for wrong in ["0", "-5", "1441", "1.5", "2h", "99999999999999999999"] {
+    expect complaint_after("delete x", "lasting {wrong}")
+      == "8: `{wrong}` isn't a whole number of minutes from 1 to 1440"
+  }
+}
+
 test "only $time and $role are variables, and only after the request" {
   expect complaint_after("delete x", "set x/$time/$role $5") is none
   expect complaint_after("delete x", "delete $times") == "8: $times isn't $time or $role"

@@ -1,8 +1,10 @@
 // Starting times by the lounge's own clock, and the earliest one that suits several players.
 import bytes { Bytes }
 import time { Date, DayNumber }
+import ./diary { Diary, Period }
 
-pub type Minute = Int where 0 <= it < 24 * 60  // since midnight
+pub type Minute = Int where 0 <= it < 24 * 60   // since midnight
+pub type Length = Int where 1 <= it <= 24 * 60  // in minutes
 
 pub data Time { day: DayNumber, minute: Minute }
 pub Time is Bytes
@@ -14,48 +16,55 @@ pub fn Time.is_before(self, other: Time) -> Bool {
   @day < other.day or (@day == other.day and @minute < other.minute)
 }
 
-pub Time is Shown {
-  fn text(self) -> Text {
-    "{Date.from_day_number(@day)}T{(@minute / 60).zero_pad(2)}:{(@minute % 60).zero_pad(2)}"
-  }
+pub fn Time.lasting(self, length: Length) -> Period {
+  start = @day * 24 * 60 + @minute
+  Period { start, end: start + length }
 }
+
+pub Time is Shown {
+  fn text(self) -> Text { "{Date.from_day_number(@day)}T{clock(@minute)}" }
+}
+
+pub fn clock(minute: Minute) -> Text { "{(minute / 60).zero_pad(2)}:{(minute % 60).zero_pad(2)}" }
 
 // The same time of day, on each day from the first to the last.
 pub data Span { first_day: DayNumber, last_day: DayNumber, minute: Minute }
 
-// The times that a player has offered, and those at which they already have a team.
-pub data Availability { offered: [Span], booked: read Set<Time> }
+// The times that a player has offered, and the minutes in which they already have a team.
+pub data Availability { offered: [Span], booked: read Diary }
 
 pub spec fn covers(span: Span, day: Int, minute: Int) -> Bool {
   span.minute == minute and span.first_day <= day <= span.last_day
 }
 
-pub spec fn can_play(player: Availability, start: Time) -> Bool {
+pub spec fn can_play(player: Availability, start: Time, length: Length) -> Bool {
   (any span in player.offered { covers(span, start.day, start.minute) })
-    and not player.booked.has(start)
+    and player.booked.has_room_for(start.lasting(length))
 }
 
-pub spec fn is_workable(players: [Availability], start: Time) -> Bool {
-  every player in players { can_play(player, start) }
+pub spec fn is_workable(players: [Availability], start: Time, length: Length) -> Bool {
+  every player in players { can_play(player, start, length) }
 }
 
-pub fn earliest(players: [Availability]) -> Time? {
+pub fn earliest(players: [Availability], length: Length) -> Time? {
   require not players.is_empty()
-  claim if result is some(chosen) { is_workable(players, chosen) }
+  claim if result is some(chosen) { is_workable(players, chosen, length) }
   claim every other: Time {
-    if is_workable(players, other) { result is some(chosen) and not other.is_before(chosen) }
+    if is_workable(players, other, length) {
+      result is some(chosen) and not other.is_before(chosen)
+    }
   }
 
   spans = shared_spans(players)
   var best: Time? = none
   for at, span in spans {
     invariant every other: Time {
-      if is_free(players, other) and has_time(spans[..at], other) {
+      if is_free(players, other.lasting(length)) and has_time(spans[..at], other) {
         best is some(chosen) and not other.is_before(chosen)
       }
     }
 
-    found = first_free(span, players) else continue
+    found = first_free(span, players, length) else continue
     if best is some(so_far) and so_far.is_before(found) { continue }
     best = found
   }
@@ -126,34 +135,34 @@ fn overlap(left: [Span], right: [Span]) -> List<Span> {
   both
 }
 
-// Returns the span's first time at which none of the players has a team.
-fn first_free(span: Span, players: [Availability]) -> Time? {
+// Returns the span's first time from which the players are all free for the whole length.
+fn first_free(span: Span, players: [Availability], length: Length) -> Time? {
   claim if result is some(chosen) {
-    covers(span, chosen.day, chosen.minute) and is_free(players, chosen)
+    covers(span, chosen.day, chosen.minute) and is_free(players, chosen.lasting(length))
   }
 
   claim every other: Time {
-    if covers(span, other.day, other.minute) and is_free(players, other) {
+    if covers(span, other.day, other.minute) and is_free(players, other.lasting(length)) {
       result is some(chosen) and not other.is_before(chosen)
     }
   }
 
   for day in span.first_day..=span.last_day {
     start = Time { day, minute: span.minute }
-    if is_free(players, start) { return start }
+    if is_free(players, start.lasting(length)) { return start }
   }
 
   none
 }
 
-fn is_free(players: [Availability], start: Time) -> Bool {
-  players.all(player => not player.booked.has(start))
+fn is_free(players: [Availability], period: Period) -> Bool {
+  players.all(player => player.booked.is_free(period))
 }
 
-pub fn Availability.allows(self, start: Time) -> Bool {
-  claim result == can_play(self, start)
+pub fn Availability.allows(self, start: Time, length: Length) -> Bool {
+  claim result == can_play(self, start, length)
 
-  not @booked.has(start)
+  @booked.is_free(start.lasting(length))
     and @offered.any(
       span => span.minute == start.minute and span.first_day <= start.day <= span.last_day
     )

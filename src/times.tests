@@ -2,10 +2,12 @@ fn span_of(first_day: DayNumber, last_day: DayNumber, hour: Int) -> Span {
   Span { first_day, last_day, minute: hour * 60 }
 }
 
-fn earliest_for(ann: [Span], bob: [Span], bob_is_booked: [Time] = []) -> Text? {
-  (nothing, booked) = (Set<Time>(), Set.of(bob_is_booked))
+fn earliest_for(ann: [Span], bob: [Span], bob_is_booked: [Time] = [], length: Length = 1) -> Text? {
+  nothing = Diary()
+  var booked = Diary()
+  for start in bob_is_booked { booked.book(start.lasting(1)) }
   players = [Availability { offered: ann, booked: nothing }, Availability { offered: bob, booked }]
-  "{try earliest(players)}"
+  "{try earliest(players, length)}"
 }
 
 test "the earliest shared time wins, in whatever order it was offered" {
@@ -20,6 +22,13 @@ test "a time that's booked is passed over" {
   (first, second) = (Time { day: 0, minute: 19 * 60 }, Time { day: 1, minute: 19 * 60 })
   expect earliest_for(evenings, evenings, [first]) == "1970-01-02T19:00"
   expect earliest_for(evenings, evenings, [first, second]) is none
+}
+
+test "a start is passed over if any minute of its length is booked, even on the next day" {
+  nights = [span_of(-1, 0, 23)]
+  midnight = Time { day: 0, minute: 0 }
+  expect earliest_for(nights, nights, [midnight], 60) == "1969-12-31T23:00"
+  expect earliest_for(nights, nights, [midnight], 61) == "1970-01-01T23:00"
 }
 
 test "the whole calendar can be offered" {

@@ -1,6 +1,6 @@
 // What a script asks the engine to do.
 import ./steps { Step }
-import ./times { Span }
+import ./times { Length, Span }
 
 // The name is unique in a database, which is how a transaction that's sent twice is recognized.
 pub data Transaction {
@@ -16,4 +16,5 @@ pub data Request {
   partners: List<Text>,
   times: List<Span>,
   roles: List<Text>,  // with the favorite first
+  length: Length? = none,
 }

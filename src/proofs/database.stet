@@ -186,7 +186,7 @@ proof fn rules_out(
         rest = Team { ..team, seats: team.seats.filter(seat => players.has(seat.player)) }
         closed_part_could_play(db, team, players, rest)
       }
-      :no_shared_time(_) => prove matching.suits_all(group, db.bookings, team.time)
+      :no_shared_time(_) => prove matching.suits_all(group, db.bookings, team.time, team.minutes())
       :too_few_roles(players, offered) => too_few_roles_seat_nobody(team, players, offered)
     }
   }
@@ -195,7 +195,7 @@ proof fn rules_out(
 // Members who name only each other could play without the others.
 proof fn closed_part_could_play(db: Database, team: Team, players: [Text], part: Team) {
   require db.could_play(team) and players.size > 0 and team.has_player(players[0])
-  require part.game == team.game and part.time == team.time
+  require part.game == team.game and part.time == team.time and part.length == team.length
   require part.seats == team.seats.filter(seat => players.has(seat.player))
   require every seat in team.seats {
     if players.has(seat.player) and request_of(db.entries, seat.transaction) is some(request) {
