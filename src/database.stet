@@ -22,7 +22,7 @@ pub type Database {
   pub readonly entries: Entries = Map(),     // by name, in order of arrival
   waiting: Map<(Text, Text), Text> = Map(),  // the name that waits for each game and player
   pub readonly teams: List<Team> = [],
-  bookings: Bookings = Map(),
+  bookings: Bookings = Bookings {},
 }
   // `waiting` lists just the requests whose status is waiting, each under its own game and player.
   claim every key, name in @waiting {
@@ -44,7 +44,7 @@ pub type Database {
   // A transaction with a request only ever commits on a team, where it has a seat.
   claim every name, entry in @entries { @bears_out(name, entry.status) }
 
-  // Nobody is on two teams in the same minute.
+  // No player and no table has two teams in the same minute.
   claim every later in 0..@teams.size {
     every earlier in 0..later { not clash(@teams[earlier], @teams[later]) }
   }
@@ -52,7 +52,13 @@ pub type Database {
   // The bookings leave out no team, and have nothing else.
   claim every player: Text {
     every minute: Int {
-      matching.is_booked(@bookings, player, minute) == plays_in(@teams, player, minute)
+      matching.is_booked(@bookings.players, player, minute) == plays_in(@teams, player, minute)
+    }
+  }
+
+  claim every table: Text {
+    every minute: Int {
+      matching.is_booked(@bookings.tables, table, minute) == is_held(@teams, table, minute)
     }
   }
 
@@ -101,7 +107,8 @@ pub fn Database.submit(edit self, transaction: Transaction) -> List<Event> {
     is_earliest(@entries, @teams[..at], @teams[at])
   }
 
-  // Nobody is left waiting who could play, with any partners, at any time and in any roles.
+  // Nobody is left waiting who could play, with any partners, at any time, on any table and in any
+  // roles.
   claim if (old self).is_settled() { @is_settled() }
 
   if @entries.get(transaction.name) is some(earlier) {
@@ -323,7 +330,7 @@ fn Database.are_waiting(self, group: [Text]) -> Bool {
 fn Database.admits_team(self, group: [Text], team: Team) -> Bool {
   claim result == (group == members(team) and @has_room_for(team))
 
-  team.seats.size == group.size and every at, seat in team.seats {
+  team.seats.size == group.size and team.is_table_free(@bookings) and every at, seat in team.seats {
     seat.transaction == group[at]
       and @entries.get(seat.transaction) is some(entry)
       and entry.transaction.request is some(request)

@@ -65,6 +65,7 @@ test "a name is refused if any part of its transaction differs, however that one
     ("tank bard", "tank"),
     ("tank bard", "bard tank"),
     ("with bob", "with bob\nlasting 1"),
+    ("with bob", "with bob\nusing big"),
     ("add y 1", "add y 2"),
     ("add y 1", ""),
   )
@@ -162,4 +163,18 @@ test "a team isn't replayed if it's shorter than a member asked, or runs into th
   team.length = each(none, 59, 61)
   expect not database.replay(:committed(commit))
   expect database.replay(:committed(fair))
+}
+
+test "a team isn't replayed without a table that its members named, or on one that's taken" {
+  var database = Database(), elsewhere = Database()
+  raid = ann_raid.replace("with bob", "with bob\nusing big small") + bob_raid
+  _ = database.run(raid.replace("ann", "cy").replace("bob", "dee").replace("begin ", "begin old-"))
+  [first, second, :committed(chosen)] = elsewhere.run(raid)[..] else panic("no team")
+  expect database.replay(first) and database.replay(second)
+
+  var commit = copy chosen
+  edit team = commit.team else panic("no team")
+  table: Text? = each(none, "corner", "big", "small")
+  team.table = table
+  expect database.replay(:committed(commit)) == (table == "small")
 }

@@ -113,35 +113,49 @@ spec fn is_fair(entries: Entries, team: Team) -> Bool {
 
 spec fn Database.has_room_for(self, team: Team) -> Bool {
   is_fair(@entries, team)
-    and every seat in team.seats { matching.is_free(@bookings, seat.player, team.period()) }
+    and matching.is_table_free(@bookings, team.table, team.period())
+    and every seat in team.seats {
+      matching.is_free(@bookings.players, seat.player, team.period())
+    }
 }
 
-// Says that the two need the same player in some minute.
+// Says that the two need the same player or table in some minute.
 spec fn clash(one: Team, other: Team) -> Bool {
   (any minute: Int { one.period().has(minute) and other.period().has(minute) })
-    and any seat in other.seats { one.has_player(seat.player) }
+    and ((one.table is not none and one.table == other.table)
+      or any seat in other.seats { one.has_player(seat.player) })
 }
 
 spec fn plays_in(teams: [Team], player: Str, minute: Int) -> Bool {
   any team in teams { team.period().has(minute) and team.has_player(player) }
 }
 
-// Says that the team's members could have had this start instead, beside the older teams.
-spec fn would_do(entries: Entries, older: [Team], team: Team, start: Time) -> Bool {
-  period = start.lasting(team.minutes())
-  every seat in team.seats {
-    request_of(entries, seat.transaction) is some(request)
-      and matching.offers(request, start)
-      and every minute: Int {
-        not (period.has(minute) and plays_in(older, seat.player, minute))
-      }
-  }
+spec fn is_held(teams: [Team], table: Text, minute: Int) -> Bool {
+  any team in teams { team.period().has(minute) and team.table == table }
 }
 
-// Says that no earlier start would do.
+// Says that the team could have had this start and table instead, beside the older teams.
+spec fn would_do(entries: Entries, older: [Team], team: Team, start: Time, table: Text?) -> Bool {
+  period = start.lasting(team.minutes())
+  (every minute: Int {
+    not (period.has(minute) and table is some(name) and is_held(older, name, minute))
+  })
+    and every seat in team.seats {
+      request_of(entries, seat.transaction) is some(request)
+        and matching.offers(request, start)
+        and matching.accepts(request, table)
+        and every minute: Int {
+          not (period.has(minute) and plays_in(older, seat.player, minute))
+        }
+    }
+}
+
+// Says that no earlier start would do, on any table or on none.
 spec fn is_earliest(entries: Entries, older: [Team], team: Team) -> Bool {
   every other: Time {
-    not (other.is_before(team.time) and would_do(entries, older, team, other))
+    every table: Text? {
+      not (other.is_before(team.time) and would_do(entries, older, team, other, table))
+    }
   }
 }
 

@@ -402,6 +402,115 @@ test "a team's members are busy for the longest length that any of them gave" wi
   })
 }
 
+const week_at_seven = "on 2027-01-13..2027-01-17 at 19:00"
+
+// Both tables are taken at 19:00 on the 13th, and `big` is the first to be free again.
+fn with_busy_evening(scene: fn()) {
+  with_machine(() => {
+    script = ask(
+      "ann",
+      "raid",
+      "bob",
+      "tank",
+      "using corner big small; {week_at_seven}; lasting 120",
+    )
+      + ask("bob", "raid", "ann", "healer", "using small big; {week_at_seven}")
+      + ask("cy", "poker", "dee", "dealer", "using big small; {week_at_seven}; lasting 300")
+      + ask("dee", "poker", "cy", "player", week_at_seven)
+      + ask("eve", "chess", "fay", "white", "on 2027-01-13 at 19:00 20:59 21:00")
+      + ask("fay", "chess", "eve", "black", "using small big; on 2027-01-13 at 19:00 20:59 21:00")
+    expect submit_script(script) == """
+      ann-raid: committed on team 1, as tank at 2027-01-13T19:00 until 21:00 on big
+      bob-raid: committed on team 1, as healer at 2027-01-13T19:00 until 21:00 on big
+      cy-poker: committed on team 2, as dealer at 2027-01-13T19:00 until 00:00 on small
+      dee-poker: committed on team 2, as player at 2027-01-13T19:00 until 00:00 on small
+      eve-chess: committed on team 3, as white at 2027-01-13T21:00 on big
+      fay-chess: committed on team 3, as black at 2027-01-13T21:00 on big
+
+      """
+    scene()
+  })
+}
+
+test "a group waits if its members share no table, or none is free when they are" with scenarios {
+  with_busy_evening(() => {
+    twice = "on 2027-01-13 at 18:01 20:00"
+    script = ask("gus", "bridge", "hal ivy", "north", "using big; on 2027-01-13 at 20:00")
+      + ask("hal", "bridge", "gus", "south", "on 2027-01-13 at 20:00")
+      + ask("ivy", "bridge", "gus jo", "east", "using corner; on 2027-01-13 at 20:00")
+      + ask("jo", "rummy", "kit", "dealer", "using small corner big; {twice}; lasting 60")
+      + ask("kit", "rummy", "jo", "player", "using big small; {twice}")
+      + ask("ann", "snap", "lee", "left", "using big; on 2027-01-13 at 18:30; lasting 31")
+      + ask("lee", "snap", "ann", "right", "on 2027-01-13 at 18:30")
+    expect submit_script(script) == """
+      gus-bridge: waiting
+        no request for bridge is waiting from jo
+        gus and ivy have no table in common
+      hal-bridge: waiting
+        no request for bridge is waiting from jo
+        gus and ivy have no table in common
+      ivy-bridge: waiting
+        no request for bridge is waiting from jo
+        gus and ivy have no table in common
+      jo-rummy: waiting
+        no time is free on small or big
+      kit-rummy: waiting
+        no time is free on small or big
+      ann-snap: waiting
+        ann and lee have no free time in common
+      lee-snap: waiting
+        ann and lee have no free time in common
+
+      """
+  })
+}
+
+test "a group that aborts holds neither its table nor its members" with scenarios {
+  with_machine(() => {
+    script = ask("ann", "raid", "bob", "tank", "using big; on 2027-01-13 at 19:00; lasting 1440")
+      + ask("bob", "raid", "ann", "healer", "on 2027-01-13 at 19:00; abort ill")
+      + ask("ann", "chess", "cy", "white", "using big; on 2027-01-13 at 19:00; lasting 1440")
+      + ask("cy", "chess", "ann", "black", "on 2027-01-13 at 19:00; lasting 1")
+    expect submit_script(script) == """
+      ann-raid: aborted with bob-raid: ill
+      bob-raid: aborted: ill
+      ann-chess: committed on team 1, as white at 2027-01-13T19:00 until 19:00 on big
+      cy-chess: committed on team 1, as black at 2027-01-13T19:00 until 19:00 on big
+
+      """
+  })
+}
+
+test "two groups that want one table at once get it in turn" with scenarios {
+  terms = "using big; {week_at_seven}; lasting 90"
+  with_lounge(
+    () => check_concurrent(
+      "db submit",
+      "db submit",
+      reads: whole_state,
+      first_input: ask("ann", "go", "bob", "a", terms) + ask("bob", "go", "ann", "b", terms),
+      second_input: ask("cy", "go", "dee", "a", terms) + ask("dee", "go", "cy", "b", terms),
+    )
+  )
+}
+
+test "a request that the first release wrote is matched with one that has a table" with scenarios {
+  with_machine(() => {
+    for (name, contents) in golden { scenarios.write_file("db/{name}", contents) }
+    _ = submit_script(
+      ask("dee", "raid", "cy", "tank", "on 2027-02-01 at 09:00; lasting 45")
+          .replace("dee-raid", "again")
+        + ask("eve", "raid", "cy", "healer", "on 2027-02-01 at 09:00; using big")
+    )
+
+    expect output_of("teams") == """
+      team 1 plays raid at 2027-01-13T20:30: ann as healer, bob as tank
+      team 2 plays raid at 2027-02-01T09:00 until 09:45 on big: cy as bard, dee as tank, eve as healer
+
+      """
+  })
+}
+
 test "a team may play from the calendar's first minute, or past its last" with scenarios {
   (day, start) = each(("0000-01-01", "00:00"), ("9999-12-31", "23:59"))
   with_machine(() => {

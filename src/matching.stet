@@ -1,17 +1,25 @@
-// Decides whether a group of requests can be a team, and with what time and roles.
+// Decides whether a group of requests can be a team, and with what time, table and roles.
 import graph
 import ./diary { Diary, Period }
 import ./roles
-import ./times { Availability, Length, Time }
+import ./times { Availability, Length, Needs, Time }
 import ./transactions { Request }
 
 pub data Member { transaction: Str, request: read Request }
 
-// The minutes in which each player already has a team.
-pub type Bookings = Map<Text, Diary>
+// The minutes in which each player and each table already has a team.
+pub data Bookings { players: Diaries = Map(), tables: Diaries = Map() }
+pub type Diaries = Map<Text, Diary>
 
 // A team has one time, so its members can't be given different ones.
-pub data Team { game: Text, time: Time, seats: List<Seat>, length: Length? = none }
+pub data Team {
+  game: Text,
+  time: Time,
+  seats: List<Seat>,
+  length: Length? = none,
+  table: Text? = none,
+}
+
 pub data Seat { transaction: Text, player: Text, role: Text }
 
 // A team with no length plays for just its starting minute.
@@ -19,25 +27,41 @@ pub fn Team.minutes(self) -> Length { @length else 1 }
 
 pub fn Team.period(self) -> Period { @time.lasting(@minutes()) }
 
-// Each case lists the players that it's about.
+// Each case lists the players that it's about, but for the last.
 pub type Unmet =
   | absent(List<Text>)
   | uninvited(by: List<Text>)
   | no_shared_time(List<Text>)
   | too_few_roles(List<Text>, roles: List<Text>)
+  | no_shared_table(List<Text>)
+  | no_free_table(tables: List<Text>)
 
 pub type Match = ready(Team) | unmet(List<Unmet>)
 
 const empty_diary = Diary()
 
-pub spec fn is_booked(bookings: Bookings, player: Str, minute: Int) -> Bool {
-  bookings.get(player) is some(booked) and booked.is_busy(minute)
+pub spec fn is_booked(diaries: Diaries, name: Str, minute: Int) -> Bool {
+  diaries.get(name) is some(booked) and booked.is_busy(minute)
 }
 
-pub spec fn is_free(bookings: Bookings, player: Str, period: Period) -> Bool {
+pub spec fn is_free(diaries: Diaries, name: Str, period: Period) -> Bool {
   every minute: Int {
-    not (period.has(minute) and is_booked(bookings, player, minute))
+    not (period.has(minute) and is_booked(diaries, name, minute))
   }
+}
+
+// It's true if there's no table.
+pub spec fn is_table_free(bookings: Bookings, table: Text?, period: Period) -> Bool {
+  name = table else return true
+  is_free(bookings.tables, name, period)
+}
+
+pub spec fn accepts(request: Request, table: Text?) -> Bool {
+  request.tables.is_empty() or (table is some(name) and request.tables.has(name))
+}
+
+pub spec fn all_accept(group: [Member], table: Text?) -> Bool {
+  every member in group { accepts(member.request, table) }
 }
 
 pub spec fn offers(request: Request, start: Time) -> Bool {
@@ -52,7 +76,7 @@ pub spec fn is_long_enough(length: Length, request: Request) -> Bool {
 pub spec fn suits(request: Request, bookings: Bookings, start: Time, length: Length) -> Bool {
   offers(request, start)
     and is_long_enough(length, request)
-    and is_free(bookings, request.player, start.lasting(length))
+    and is_free(bookings.players, request.player, start.lasting(length))
 }
 
 pub spec fn suits_all(group: [Member], bookings: Bookings, start: Time, length: Length) -> Bool {
@@ -66,6 +90,7 @@ pub spec fn meets(team: Team, seat: Seat, request: Request) -> Bool {
     and request.roles.has(seat.role)
     and offers(request, team.time)
     and is_long_enough(team.minutes(), request)
+    and accepts(request, team.table)
     and every partner in request.partners { team.has_player(partner) }
 }
 
@@ -84,7 +109,7 @@ pub fn Team.can_seat(self, at: Size, request: Request, bookings: Bookings) -> Bo
   require at < @seats.size
   claim result
     == (meets(self, @seats[at], request)
-      and is_free(bookings, request.player, @period())
+      and is_free(bookings.players, request.player, @period())
       and every earlier in 0..at { @seats[earlier].role != @seats[at].role })
 
   seat = @seats[at]
@@ -93,22 +118,41 @@ pub fn Team.can_seat(self, at: Size, request: Request, bookings: Bookings) -> Bo
     and request.roles.has(seat.role)
     and @seats[..at].all(earlier => earlier.role != seat.role)
     and (request.length else 1) <= @minutes()
+    and (request.tables.is_empty() or (@table is some(table) and request.tables.has(table)))
     and availability(request, bookings).allows(@time, @minutes())
     and request.partners.all(partner => @seats.any(other => other.player == partner))
+}
+
+pub fn Team.is_table_free(self, bookings: Bookings) -> Bool {
+  claim result == is_table_free(bookings, @table, @period())
+
+  table = @table else return true
+  diary_of(bookings.tables, table).is_free(@period())
 }
 
 pub fn book(edit bookings: Bookings, team: Team) {
   claim every player: Text {
     every minute: Int {
-      is_booked(bookings, player, minute)
-        == (is_booked(old bookings, player, minute)
+      is_booked(bookings.players, player, minute)
+        == (is_booked((old bookings).players, player, minute)
           or (team.has_player(player) and team.period().has(minute)))
     }
   }
 
-  for seat in team.seats {
-    bookings.get_or_insert(seat.player, Diary()).book(team.period())
+  claim every table: Text {
+    every minute: Int {
+      is_booked(bookings.tables, table, minute)
+        == (is_booked((old bookings).tables, table, minute)
+          or (team.table == table and team.period().has(minute)))
+    }
   }
+
+  period = team.period()
+  for seat in team.seats {
+    bookings.players.get_or_insert(seat.player, Diary()).book(period)
+  }
+
+  if team.table is some(table) { bookings.tables.get_or_insert(table, Diary()).book(period) }
 }
 
 // Says that what's reported of the group is so.
@@ -130,6 +174,16 @@ pub spec fn is_true_of(condition: Unmet, group: [Member], asker: Str, bookings: 
           member.request.player == player
             and every role in member.request.roles { offered.has(role) }
         }
+      }
+    :no_shared_table(players) => (every player: Text {
+      players.has(player) == any member in group {
+        member.request.player == player and not member.request.tables.is_empty()
+      }
+    }) and every table: Text? { not all_accept(group, table) }
+    :no_free_table(tables) => not all_accept(group, none)
+      and (every table: Text { tables.has(table) == all_accept(group, table) })
+      and every start: Time {
+        every length: Length { not works(group, bookings, start, length, tables) }
       }
   }
 }
@@ -167,16 +221,23 @@ pub fn match_group(group: [Member], asker: Request, bookings: Bookings) -> Match
     team.seats.size == group.size and has_distinct_roles(team) and every i in 0..group.size {
       team.seats[i].transaction == group[i].transaction
         and meets(team, team.seats[i], group[i].request)
-        and is_free(bookings, team.seats[i].player, team.period())
+        and is_free(bookings.players, team.seats[i].player, team.period())
     }
   }
 
   claim if result is :ready(team) {
     every other: Time {
-      if suits_all(group, bookings, other, team.minutes()) { not other.is_before(team.time) }
+      every table: Text? {
+        if suits_all(group, bookings, other, team.minutes())
+            and all_accept(group, table)
+            and is_table_free(bookings, table, other.lasting(team.minutes())) {
+          not other.is_before(team.time)
+        }
+      }
     }
   }
 
+  claim if result is :ready(team) { is_table_free(bookings, team.table, team.period()) }
   claim if result is :ready(team) { is_longest(group, team.length) }
 
   // A group is never kept waiting without a reason, and each reason is true.
@@ -197,12 +258,24 @@ pub fn match_group(group: [Member], asker: Request, bookings: Bookings) -> Match
   }
 
   length = longest(group)
-  start = earliest_time(group, bookings, length else 1)
+  minutes = length else 1
+  var start = earliest_time(group, bookings, minutes, tables: [])
   if start is none { unmet.push(:no_shared_time(players)) }
 
   assigned = roles.assign(group.map(member => member.request.roles)) catch shortage {
     unmet.push(:too_few_roles(shortage.members.map(i => players[i]), shortage.roles))
-    return :unmet(unmet)
+    List<Text>()
+  }
+
+  tables = shared_tables(group)
+  if tables.is_empty() {
+    choosy = group.filter(member => not member.request.tables.is_empty())
+    if not choosy.is_empty() {
+      unmet.push(:no_shared_table(choosy.map(member => member.request.player)))
+    }
+  } else if start is not none {
+    start = earliest_time(group, bookings, minutes, tables)
+    if start is none { unmet.push(:no_free_table(tables)) }
   }
 
   time = start else return :unmet(unmet)
@@ -212,7 +285,8 @@ pub fn match_group(group: [Member], asker: Request, bookings: Bookings) -> Match
     Seat { transaction: group[i].transaction, player: group[i].request.player, role: assigned[i] }
   })
 
-  :ready(Team { game: asker.game, time, seats, length })
+  table = tables.first_where(name => diary_of(bookings.tables, name).is_free(time.lasting(minutes)))
+  :ready(Team { game: asker.game, time, seats, length, table })
 }
 
 fn absent_partners(group: [Member]) -> List<Text> {
@@ -281,18 +355,46 @@ fn longest(group: [Member]) -> Length? {
   group.filter_map(member => member.request.length).max()
 }
 
-fn earliest_time(group: [Member], bookings: Bookings, length: Length) -> Time? {
+// Returns the tables that everyone with tables named, in the order that the first of them gave.
+fn shared_tables(group: [Member]) -> List<Text> {
+  claim every table: Text {
+    result.has(table) == (not all_accept(group, none) and all_accept(group, table))
+  }
+
+  choosy = group.filter(member => not member.request.tables.is_empty())
+  oldest = choosy.first() else return []
+  oldest.request.tables.filter(table => choosy.all(member => member.request.tables.has(table)))
+}
+
+// Says that the start suits everyone, and that one of the tables is free then, if there are any.
+spec fn works(
+  group: [Member],
+  bookings: Bookings,
+  start: Time,
+  length: Length,
+  tables: [Text],
+) -> Bool {
+  suits_all(group, bookings, start, length)
+    and (tables.is_empty()
+      or any table in tables { is_free(bookings.tables, table, start.lasting(length)) })
+}
+
+fn earliest_time(group: [Member], bookings: Bookings, length: Length, tables: [Text]) -> Time? {
   proved require every member in group { is_long_enough(length, member.request) }
-  claim if result is some(start) { suits_all(group, bookings, start, length) }
+  claim if result is some(start) { works(group, bookings, start, length, tables) }
   claim every other: Time {
-    if suits_all(group, bookings, other, length) {
+    if works(group, bookings, other, length, tables) {
       result is some(start) and not other.is_before(start)
     }
   }
 
-  times.earliest(group.map(member => availability(member.request, bookings)), length)
+  players = group.map(member => availability(member.request, bookings))
+  diaries = tables.map(table => diary_of(bookings.tables, table))
+  times.earliest(Needs { players, length, tables: diaries })
 }
 
 fn availability(request: Request, bookings: Bookings) -> Availability {
-  Availability { offered: request.times, booked: bookings.get(request.player) else empty_diary }
+  Availability { offered: request.times, booked: diary_of(bookings.players, request.player) }
 }
+
+fn diary_of(diaries: Diaries, name: Str) -> read Diary { diaries.get(name) else empty_diary }

@@ -12,7 +12,7 @@ fn request_of(
 }
 
 // The first request is the asker's.
-fn match_of(requests: [Request], bookings: Bookings = Map()) -> Match {
+fn match_of(requests: [Request], bookings: Bookings = Bookings {}) -> Match {
   match_group(requests.map(request => Member { transaction: "t", request }), requests[0], bookings)
 }
 
@@ -28,7 +28,7 @@ test "a ring of friends gets its earliest time, and a role each" {
   expect team.seats.map(seat => "{seat.player} {seat.role}").join(", ")
     == "ann healer, bob tank, cy bard"
 
-  var bookings: Bookings = Map()
+  var bookings = Bookings {}
   book(edit bookings, Team { ..team, seats: team.seats[2..] })
   expect match_of([ann, bob, cy], bookings) == :ready(Team { ..team, time: evening(3) })
 }

@@ -7,6 +7,7 @@ import ./script
 
 const players = ["ann", "bob", "cy", "dee"]
 const role_names = ["tank", "healer", "bard", "archer"]
+const table_names = ["big", "small", "ann"]  // The last isn't the player.
 const days = ["2027-12-30", "2027-12-31", "2028-01-01", "2028-01-02", "2028-01-03"]
 const hours = ["09:30", "19:00"]
 
@@ -84,6 +85,7 @@ data SignUp {
   offers: List<Offer>,
   roles: List<Text>,
   length: Int?,
+  tables: List<Text>,
   after: List<Action>,
 }
 
@@ -96,12 +98,13 @@ fn SignUp.script(self) -> Text {
         {@offers.map(offer => offer.line()).join("\n")}
         as {@roles.join(" ")}
         {@length.map(minutes => "lasting {minutes}") else ""}
+        {@tables.map(table => "using {table}").join("\n")}
       {@after.map(action => action.lines()).join("\n")}
     commit
     """
 }
 
-data Game { slot: Int, group: List<SignUp> }
+data Game { slot: Int, group: List<SignUp>, table: Text? = none }
 
 fn Game.length(self) -> Int? { @group.filter_map(member => member.length).sorted().last() }
 
@@ -112,9 +115,10 @@ fn Game.overlaps(self, other: Game) -> Bool {
 }
 
 fn Game.when(self) -> Text {
-  if @length() is none { return slot_text(@slot) }
+  place = @table.map(table => " on {table}") else ""
+  if @length() is none { return slot_text(@slot) + place }
   end = @last_minute() + 1
-  "{slot_text(@slot)} until {(end / 60 % 24).zero_pad(2)}:{(end % 60).zero_pad(2)}"
+  "{slot_text(@slot)} until {(end / 60 % 24).zero_pad(2)}:{(end % 60).zero_pad(2)}{place}"
 }
 
 type Model {
@@ -135,9 +139,31 @@ fn Model.arrive(edit self, sign_up: SignUp) {
   for group in subsets(@waiting) {
     is_smallest = has_all_partners(group) and subsets(group).count(has_all_partners) == 1
     if not is_smallest or not has_roles(group, []) { continue }
-    slot = slots.first_where(it => @is_workable(group, it)) else continue
-    @play(Game { slot, group })
+    games = @possible_games(group)
+    if games.first() is some(game) { @play(game) }
   }
+}
+
+// Every start and table that would do, with the best first.
+fn Model.possible_games(self, group: [SignUp]) -> List<Game> {
+  var games = List<Game>()
+  for slot in slots.filter(it => @is_workable(group, it)) {
+    if table_users(group).is_empty() { games.push(Game { slot, group }) }
+    for table in common_tables(group) {
+      game = Game { slot, group, table }
+      if @teams.all(team => team.table != table or not team.overlaps(game)) { games.push(game) }
+    }
+  }
+
+  games
+}
+
+fn table_users(group: [SignUp]) -> List<SignUp> { group.filter(member => member.tables.size > 0) }
+
+// A table is common to them if it's named as often as there are members with tables.
+fn common_tables(group: [SignUp]) -> List<Text> {
+  named = group.flat_map(member => member.tables)
+  Set.of(named).keys().filter(table => named.count(it => it == table) == table_users(group).size)
 }
 
 fn Model.play(edit self, game: Game) {
@@ -233,20 +259,30 @@ fn Model.fair_reports(self, asker: SignUp) -> List<Text> {
     line.add("; {asker.player} isn't asked for by {in_words(aloof, "or")}")
   }
 
-  if not slots.any(slot => @is_workable(group, slot)) {
+  has_time = slots.any(slot => @is_workable(group, slot))
+  if not has_time {
     line.add(match present[..] {
       [only] => "; {only} already has a team at every time offered"
       else => "; {in_words(present, "and")} have no free time in common"
     })
   }
 
-  if has_roles(group, []) { return [line] }
+  (users, tables) = (players_of(table_users(group)), common_tables(group))
+  last = if not users.is_empty() and tables.is_empty() {
+    "; {in_words(users, "and")} have no table in common"
+  } else if has_time and @possible_games(group).is_empty() {
+    "; no time is free on {in_words(tables, "or")}"
+  } else {
+    ""
+  }
+
+  if has_roles(group, []) { return [line + last] }
 
   subsets(group)
     .filter(some_members => roles_of(some_members).size < some_members.size)
     .map(clash => {
       (who, what) = (in_words(players_of(clash), "and"), in_words(roles_of(clash), "and"))
-      "{line}; {who} need a role each, but offer only {what}"
+      "{line}; {who} need a role each, but offer only {what}{last}"
     })
 }
 
@@ -345,6 +381,11 @@ fn random_sign_up(edit rng: random.Rng, name: Str) -> SignUp {
     offers: List.filled_by(1 + rng.below(3), _ => random_offer(edit rng)),
     roles: some_of(edit rng, role_names.map(role => Text(role)), 3),
     length: if rng.below(3) == 0 { lengths[rng.below(lengths.size)] } else { none },
+    tables: if rng.below(2) == 0 {
+      some_of(edit rng, table_names.map(it => Text(it)), 3)
+    } else {
+      []
+    },
     after: random_actions(edit rng, player, is_after_request: true),
   }
 }
@@ -428,5 +469,36 @@ test "those runs reach every kind of unmet condition" {
   reports = calls.map(call => call.output).join("")
   for words in ["no request", "isn't asked", "already has", "no free time", "need a role"] {
     expect reports.contains(words)
+  }
+
+  expect reports.contains("no table in common") and reports.contains("no time is free on")
+}
+
+// With four players, two teams seldom want a table at once. Here each pair has players of its own.
+test "many pairs who compete for the tables get what the model gives them" (seed: u64) {
+  var rng = random.new(seed), model = Model {}, week = Week {}
+  for pair in 0..20 {
+    for (player, partner) in [("a{pair}", "b{pair}"), ("b{pair}", "a{pair}")] {
+      sign_up = SignUp {
+        ..random_sign_up(edit rng, player),
+        before: [],
+        game: "raid",
+        player,
+        partners: [partner],
+        roles: [player],
+        after: [],
+      }
+
+      model.arrive(sign_up)
+      _ = week.submit(sign_up.script())
+    }
+
+    model.expect_same_as(week.db)
+
+    // The model tries every subset of those who wait, so they mustn't pile up.
+    for unlucky in copy model.waiting {
+      week.cancel(unlucky.name)
+      model.end([unlucky], "canceled")
+    }
   }
 }

@@ -47,13 +47,14 @@ fn status(db: Database, name: Str) -> Text {
   }
 }
 
-// As in "at 2027-01-13T23:00 until 01:30".
+// As in "at 2027-01-13T23:00 until 01:30 on big".
 fn booking(team: Team) -> Text {
   var text = "at {team.time}"
   if team.length is some(length) {
     text.add(" until {times.clock((team.time.minute + length) % (24 * 60))}")
   }
 
+  if team.table is some(table) { text.add(" on {table}") }
   text
 }
 
@@ -65,6 +66,8 @@ fn explain(condition: Unmet, request: Request) -> Text {
     :no_shared_time(players) => "{listed(players, "and")} have no free time in common"
     :too_few_roles(players, roles) =>
       "{listed(players, "and")} need a role each, but offer only {listed(roles, "and")}"
+    :no_shared_table(players) => "{listed(players, "and")} have no table in common"
+    :no_free_table(tables) => "no time is free on {listed(tables, "or")}"
   }
 }
 

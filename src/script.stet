@@ -52,7 +52,7 @@ fn parse_transaction(first: Line, edit lines: Deque<Line>) -> Transaction {
         if transaction.request is not none { fail line.error("{name} already has a request") }
         transaction.request = parse_request(line, edit lines)
       }
-      "with" | "on" | "as" | "lasting" =>
+      "with" | "on" | "as" | "lasting" | "using" =>
         fail line.error("`{line.keyword}` belongs directly below a request")
       else => {
         step = parse_step(line)
@@ -73,7 +73,7 @@ fn parse_transaction(first: Line, edit lines: Deque<Line>) -> Transaction {
 fn parse_request(first: Line, edit lines: Deque<Line>) -> Request {
   [game, "for", player] = first.operands[..] else fail first.expected("request GAME for PLAYER")
   var partners = Set<Text>(), spans = List<Span>(), roles = Set<Text>()
-  var length: Length? = none
+  var length: Length? = none, tables = Set<Text>()
   while lines.first() is some(line) {
     match line.keyword {
       "with" => partners.extend(line.operands.map(word => line.name(word)))
@@ -82,6 +82,10 @@ fn parse_request(first: Line, edit lines: Deque<Line>) -> Request {
       "lasting" => {
         if length is not none { fail line.error("the request already has a length") }
         length = parse_length(line)
+      }
+      "using" => {
+        if line.operands.is_empty() { fail line.expected("using TABLE...") }
+        tables.extend(line.operands.map(word => line.name(word)))
       }
       else => break
     }
@@ -104,6 +108,7 @@ fn parse_request(first: Line, edit lines: Deque<Line>) -> Request {
     times: spans,
     roles: roles.keys(),
     length,
+    tables: tables.keys(),
   }
 }
 

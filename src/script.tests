@@ -138,6 +138,20 @@ test "a mistake in a length is reported with its line" {
   }
 }
 
+test "tables add up in order, and each counts once" {
+  text =
+    with_request.replace("with bob", "using big at\nwith bob").replace("delete x", "using 3 big")
+  expect parse(text)[0].request?.tables == ["big", "at", "3"]
+}
+
+test "a mistake in the tables is reported with its line" {
+  expect complaint_after("delete x", "using") == "8: expected `using TABLE...`"
+  expect complaint_after("delete x", "using big 'a b'") == `8: "a b" has to be one word`
+  expect complaint_after("delete x", "using ''") == `8: "" has to be one word`
+  expect complaint_after("add credits -5", "using big")
+    == "2: `using` belongs directly below a request"
+}
+
 test "only $time and $role are variables, and only after the request" {
   expect complaint_after("delete x", "set x/$time/$role $5") is none
   expect complaint_after("delete x", "delete $times") == "8: $times isn't $time or $role"

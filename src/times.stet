@@ -42,29 +42,32 @@ pub spec fn can_play(player: Availability, start: Time, length: Length) -> Bool 
     and player.booked.has_room_for(start.lasting(length))
 }
 
-pub spec fn is_workable(players: [Availability], start: Time, length: Length) -> Bool {
-  every player in players { can_play(player, start, length) }
+// What a group has to find room for. It needs any one of the tables, unless there are none.
+pub data Needs { players: [Availability], length: Length, tables: [read Diary] }
+
+pub spec fn is_workable(needs: Needs, start: Time) -> Bool {
+  (every player in needs.players { can_play(player, start, needs.length) })
+    and (needs.tables.is_empty()
+      or any table in needs.tables { table.has_room_for(start.lasting(needs.length)) })
 }
 
-pub fn earliest(players: [Availability], length: Length) -> Time? {
-  require not players.is_empty()
-  claim if result is some(chosen) { is_workable(players, chosen, length) }
+pub fn earliest(needs: Needs) -> Time? {
+  require not needs.players.is_empty()
+  claim if result is some(chosen) { is_workable(needs, chosen) }
   claim every other: Time {
-    if is_workable(players, other, length) {
-      result is some(chosen) and not other.is_before(chosen)
-    }
+    if is_workable(needs, other) { result is some(chosen) and not other.is_before(chosen) }
   }
 
-  spans = shared_spans(players)
+  spans = shared_spans(needs.players)
   var best: Time? = none
   for at, span in spans {
     invariant every other: Time {
-      if is_free(players, other.lasting(length)) and has_time(spans[..at], other) {
+      if is_free(needs, other) and has_time(spans[..at], other) {
         best is some(chosen) and not other.is_before(chosen)
       }
     }
 
-    found = first_free(span, players, length) else continue
+    found = first_free(span, needs) else continue
     if best is some(so_far) and so_far.is_before(found) { continue }
     best = found
   }
@@ -135,28 +138,30 @@ fn overlap(left: [Span], right: [Span]) -> List<Span> {
   both
 }
 
-// Returns the span's first time from which the players are all free for the whole length.
-fn first_free(span: Span, players: [Availability], length: Length) -> Time? {
+// Returns the span's first time from which all that's needed is free for the whole length.
+fn first_free(span: Span, needs: Needs) -> Time? {
   claim if result is some(chosen) {
-    covers(span, chosen.day, chosen.minute) and is_free(players, chosen.lasting(length))
+    covers(span, chosen.day, chosen.minute) and is_free(needs, chosen)
   }
 
   claim every other: Time {
-    if covers(span, other.day, other.minute) and is_free(players, other.lasting(length)) {
+    if covers(span, other.day, other.minute) and is_free(needs, other) {
       result is some(chosen) and not other.is_before(chosen)
     }
   }
 
   for day in span.first_day..=span.last_day {
     start = Time { day, minute: span.minute }
-    if is_free(players, start.lasting(length)) { return start }
+    if is_free(needs, start) { return start }
   }
 
   none
 }
 
-fn is_free(players: [Availability], period: Period) -> Bool {
-  players.all(player => player.booked.is_free(period))
+fn is_free(needs: Needs, start: Time) -> Bool {
+  period = start.lasting(needs.length)
+  needs.players.all(player => player.booked.is_free(period))
+    and (needs.tables.is_empty() or needs.tables.any(table => table.is_free(period)))
 }
 
 pub fn Availability.allows(self, start: Time, length: Length) -> Bool {

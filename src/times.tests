@@ -7,7 +7,7 @@ fn earliest_for(ann: [Span], bob: [Span], bob_is_booked: [Time] = [], length: Le
   var booked = Diary()
   for start in bob_is_booked { booked.book(start.lasting(1)) }
   players = [Availability { offered: ann, booked: nothing }, Availability { offered: bob, booked }]
-  "{try earliest(players, length)}"
+  "{try earliest(Needs { players, length, tables: [] })}"
 }
 
 test "the earliest shared time wins, in whatever order it was offered" {

@@ -17,4 +17,5 @@ pub data Request {
   times: List<Span>,
   roles: List<Text>,  // with the favorite first
   length: Length? = none,
+  tables: List<Text> = [],  // with the favorite first, or empty if the player needs none
 }

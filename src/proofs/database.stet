@@ -188,6 +188,10 @@ proof fn rules_out(
       }
       :no_shared_time(_) => prove matching.suits_all(group, db.bookings, team.time, team.minutes())
       :too_few_roles(players, offered) => too_few_roles_seat_nobody(team, players, offered)
+      :no_shared_table(_) | :no_free_table(_) => {
+        prove matching.all_accept(group, team.table)
+        prove matching.suits_all(group, db.bookings, team.time, team.minutes())
+      }
     }
   }
 }
@@ -195,7 +199,10 @@ proof fn rules_out(
 // Members who name only each other could play without the others.
 proof fn closed_part_could_play(db: Database, team: Team, players: [Text], part: Team) {
   require db.could_play(team) and players.size > 0 and team.has_player(players[0])
-  require part.game == team.game and part.time == team.time and part.length == team.length
+  require part.game == team.game
+    and part.time == team.time
+    and part.length == team.length
+    and part.table == team.table
   require part.seats == team.seats.filter(seat => players.has(seat.player))
   require every seat in team.seats {
     if players.has(seat.player) and request_of(db.entries, seat.transaction) is some(request) {
