@@ -3,7 +3,7 @@ part database_rules, proofs/database
 
 import ./events { Abort, Commit, Event }
 import ./matching { Bookings, Match, Member, Seat, Team, Unmet }
-import ./steps { Draft, Step, Values, all_pass, are_writes_of, value_after }
+import ./steps { Agreed, Draft, Step, Values, all_pass, are_writes_of, value_after }
 import ./times { Time }
 import ./transactions { Request, Transaction }
 
@@ -263,27 +263,28 @@ fn Database.run_alone(self, name: Str) -> Event {
 // The members share one draft, so an abort discards the writes of those who ran before it. Each
 // runs from its first step, since what it saw before it paused may have changed.
 fn Database.run_team(self, team: Team) -> Event {
-  claim @is_run_of(members(team), steps_of(@entries, team.seats, team.time), result)
+  claim @is_run_of(members(team), steps_of(@entries, team.seats, team), result)
   claim if result is :committed(commit) { commit.team == team }
   claim if Draft.run failed _ { result is :aborted(_) }
 
   var draft = Draft(@values)
   group: List<Text> = team.seats.map(seat => seat.transaction)
   for at, seat in team.seats {
-    invariant draft.done == steps_of(@entries, team.seats[..at], team.time)
+    invariant draft.done == steps_of(@entries, team.seats[..at], team)
 
     transaction = @entry(seat.transaction).transaction
-    remaining = transaction.remaining_steps.map(step => step.filled_in("{team.time}", seat.role))
+    agreed = Agreed { time: "{team.time}", role: seat.role, table: team.table }
+    remaining = transaction.remaining_steps.map(step => step.filled_in(agreed))
     own = transaction.steps + remaining
-    prove own == steps_for(@entries, seat, team.time)
+    prove own == steps_for(@entries, seat, team)
     for count, step in own {
-      invariant draft.done == steps_of(@entries, team.seats[..at], team.time) + own[..count]
+      invariant draft.done == steps_of(@entries, team.seats[..at], team) + own[..count]
 
       spec tried = draft.done + [step]
       draft.run(step) catch e {
-        spec rest = own[count + 1..] + steps_of(@entries, team.seats[at + 1..], team.time)
+        spec rest = own[count + 1..] + steps_of(@entries, team.seats[at + 1..], team)
         prove team.seats == team.seats[..at] + [seat] + team.seats[at + 1..]
-        prove tried + rest == steps_of(@entries, team.seats, team.time)
+        prove tried + rest == steps_of(@entries, team.seats, team)
         proof steps.abort_is_final(@values, tried, rest)
         return :aborted(Abort { group, culprit: seat.transaction, reason: e.reason })
       }

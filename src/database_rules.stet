@@ -185,15 +185,15 @@ spec fn Database.bears_out(self, name: Str, status: Status) -> Bool {
 
 // ## Steps
 
-// All the steps of these members, in the order that they run.
-spec fn steps_of(entries: Entries, seats: [Seat], start: Time) -> [Step] {
-  seats.flat_map(seat => steps_for(entries, seat, start))
+// All the steps of these members of the team, in the order that they run.
+spec fn steps_of(entries: Entries, seats: [Seat], team: Team) -> [Step] {
+  seats.flat_map(seat => steps_for(entries, seat, team))
 }
 
-spec fn steps_for(entries: Entries, seat: Seat, start: Time) -> [Step] {
+spec fn steps_for(entries: Entries, seat: Seat, team: Team) -> [Step] {
   entry = entries.get(seat.transaction) else return []
-  entry.transaction.steps
-    + entry.transaction.remaining_steps.map(step => step.filled_in("{start}", seat.role))
+  agreed = Agreed { time: "{team.time}", role: seat.role, table: team.table }
+  entry.transaction.steps + entry.transaction.remaining_steps.map(step => step.filled_in(agreed))
 }
 
 // Says that the event ends the whole group, and commits just if all the steps pass.
@@ -212,7 +212,7 @@ spec fn Database.is_outcome_of(self, name: Str, event: Event) -> Bool {
   entry = @entries.get(name) else return false
   if event is :committed(commit) and commit.team is some(team) {
     return members(team).has(name)
-      and @is_run_of(members(team), steps_of(@entries, team.seats, team.time), event)
+      and @is_run_of(members(team), steps_of(@entries, team.seats, team), event)
   }
 
   @is_run_of([name], entry.transaction.steps, event) or any team: Team {
@@ -220,7 +220,7 @@ spec fn Database.is_outcome_of(self, name: Str, event: Event) -> Bool {
       and @has_room_for(team)
       and is_earliest(@entries, @teams, team)
       and members(team).has(name)
-      and @is_run_of(members(team), steps_of(@entries, team.seats, team.time), event)
+      and @is_run_of(members(team), steps_of(@entries, team.seats, team), event)
   }
 }
 
@@ -239,7 +239,7 @@ spec fn Database.accounts_for(self, name: Str, before: Database) -> Bool {
     :on_team(at) => at == before.teams.size
       and @teams.size == at + 1
       and @moved_together(before, members(@teams[at]), entry.status)
-      and has_run(before.values, @values, steps_of(@entries, @teams[at].seats, @teams[at].time))
+      and has_run(before.values, @values, steps_of(@entries, @teams[at].seats, @teams[at]))
     :aborted(_, _) => wrote_nothing
       and ((is_alone and not all_pass(before.values, own)) or any team: Team {
         is_fair(@entries, team)
@@ -247,7 +247,7 @@ spec fn Database.accounts_for(self, name: Str, before: Database) -> Bool {
           and is_earliest(@entries, @teams, team)
           and members(team).has(name)
           and @moved_together(before, members(team), entry.status)
-          and not all_pass(before.values, steps_of(@entries, team.seats, team.time))
+          and not all_pass(before.values, steps_of(@entries, team.seats, team))
       })
     :canceled => false
   }

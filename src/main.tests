@@ -406,6 +406,7 @@ const week_at_seven = "on 2027-01-13..2027-01-17 at 19:00"
 
 // Both tables are taken at 19:00 on the 13th, and `big` is the first to be free again.
 fn with_busy_evening(scene: fn()) {
+  thrice = "on 2027-01-13 at 19:00 20:59 21:00"
   with_machine(() => {
     script = ask(
       "ann",
@@ -417,8 +418,15 @@ fn with_busy_evening(scene: fn()) {
       + ask("bob", "raid", "ann", "healer", "using small big; {week_at_seven}")
       + ask("cy", "poker", "dee", "dealer", "using big small; {week_at_seven}; lasting 300")
       + ask("dee", "poker", "cy", "player", week_at_seven)
-      + ask("eve", "chess", "fay", "white", "on 2027-01-13 at 19:00 20:59 21:00")
-      + ask("fay", "chess", "eve", "black", "using small big; on 2027-01-13 at 19:00 20:59 21:00")
+      + ask("eve", "chess", "fay", "white", thrice)
+      + ask(
+        "fay",
+        "chess",
+        "eve",
+        "black",
+        "using small big; {thrice}; set sign/$table/$time $role",
+      )
+      + "begin audit\ncheck sign/big/2027-01-13T21:00 is black\ncommit"
     expect submit_script(script) == """
       ann-raid: committed on team 1, as tank at 2027-01-13T19:00 until 21:00 on big
       bob-raid: committed on team 1, as healer at 2027-01-13T19:00 until 21:00 on big
@@ -426,6 +434,7 @@ fn with_busy_evening(scene: fn()) {
       dee-poker: committed on team 2, as player at 2027-01-13T19:00 until 00:00 on small
       eve-chess: committed on team 3, as white at 2027-01-13T21:00 on big
       fay-chess: committed on team 3, as black at 2027-01-13T21:00 on big
+      audit: committed
 
       """
     scene()
@@ -478,6 +487,20 @@ test "a group that aborts holds neither its table nor its members" with scenario
       cy-chess: committed on team 1, as black at 2027-01-13T19:00 until 19:00 on big
 
       """
+  })
+}
+
+test "only a member who named tables may use $table" with scenarios {
+  with_machine(() => {
+    script = ask("ann", "raid", "bob", "tank", "using big; on 2027-01-13 at 19:00") + ask(
+      "bob",
+      "raid",
+      "ann",
+      "healer",
+      "on 2027-01-13 at 19:00; lasting 60; set sign/$table bob",
+    )
+    expect run_command("db submit", input: script)
+      == complaint(1, "line 14: $table only has a value after a request with `using`")
   })
 }
 

@@ -57,7 +57,8 @@ fn parse_transaction(first: Line, edit lines: Deque<Line>) -> Transaction {
       else => {
         step = parse_step(line)
         is_after_request = transaction.request is not none
-        check_variables(line, is_after_request)
+        has_table = transaction.request is some(request) and not request.tables.is_empty()
+        check_variables(line, is_after_request, has_table)
         if is_after_request {
           transaction.remaining_steps.push(step)
         } else {
@@ -149,7 +150,7 @@ fn parse_step(line: Line) -> Step {
 }
 
 // A $ with no letter after it, as in $5, is ordinary text.
-fn check_variables(line: Line, is_after_request: Bool) {
+fn check_variables(line: Line, is_after_request: Bool, has_table: Bool) {
   for word in line.operands {
     for rest in word.split('$').list()[1..] {
       variable = rest[..rest.bytes.find_where(byte => not byte.is_letter()) else rest.size]
@@ -158,6 +159,10 @@ fn check_variables(line: Line, is_after_request: Bool) {
         "time" | "role" => if not is_after_request {
           fail line.error("${variable} only has a value after a request")
         }
+        "table" => if not has_table {
+          fail line.error("$table only has a value after a request with `using`")
+        }
+        _ if has_table => fail line.error("${variable} isn't $time, $role or $table")
         else => fail line.error("${variable} isn't $time or $role")
       }
     }

@@ -158,8 +158,20 @@ test "only $time and $role are variables, and only after the request" {
   expect complaint_after("credits", "$role") == "2: $role only has a value after a request"
 }
 
+test "$table is a variable too, after a request that names tables" {
+  needs_using = "$table only has a value after a request with `using`"
+  expect complaint_after("delete x", "using big\ndelete $table/$time") is none
+  expect complaint_after("delete x", "delete $table") == "8: {needs_using}"
+  expect complaint(with_request.replace("credits", "$table").replace("delete x", "using big"))
+    == "2: {needs_using}"
+  expect complaint_after("delete x", "using big\ndelete $tables")
+    == "9: $tables isn't $time, $role or $table"
+}
+
+const with_table = with_request.replace("delete x", "lasting 90\nusing big small\ndelete $table")
+
 test "a damaged script is read or refused, and never panics" (position: u16, new_byte: u8?) {
-  var script = concat([every_step, "\n", with_request])
+  var script = concat([every_step, "\n", with_request, "\n", with_table])
   index = Int(position) % script.size
   if new_byte is some(byte) { script[index] = byte } else { script.truncate(index) }
   _ = complaint(script)

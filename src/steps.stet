@@ -29,21 +29,28 @@ fn Comparison.holds(self, left: Int, right: Int) -> Bool {
   }
 }
 
-// Puts the values that the group agreed on in place of $time and $role.
-pub fn Step.filled_in(self, time: Str, role: Str) -> Step {
+// The values that a group agreed on, for $time, $role and $table.
+pub data Agreed { time: Text, role: Text, table: Text? }
+
+pub fn Step.filled_in(self, agreed: Agreed) -> Step {
   match self {
-    :set(key, value) => :set(fill(key, time, role), fill(value, time, role))
-    :add(key, amount) => :add(fill(key, time, role), amount)
-    :delete(key) => :delete(fill(key, time, role))
-    :check(key, :equals(value)) => :check(fill(key, time, role), :equals(fill(value, time, role)))
-    :check(key, condition) => :check(fill(key, time, role), condition)
-    :abort(reason) => :abort(fill(reason, time, role))
+    :set(key, value) => :set(agreed.fill(key), agreed.fill(value))
+    :add(key, amount) => :add(agreed.fill(key), amount)
+    :delete(key) => :delete(agreed.fill(key))
+    :check(key, :equals(value)) => :check(agreed.fill(key), :equals(agreed.fill(value)))
+    :check(key, condition) => :check(agreed.fill(key), condition)
+    :abort(reason) => :abort(agreed.fill(reason))
   }
 }
 
-// The role goes in last, since its name may have a $ in it.
-fn fill(text: Str, time: Str, role: Str) -> Text {
-  text.replace("$time", time).replace("$role", role)
+// The name of a role or a table may have a $ in it, so neither is searched once it has gone in.
+fn Agreed.fill(self, text: Str) -> Text {
+  table = @table else return @fill_time_and_role(text)
+  text.split_text("$table").map(part => @fill_time_and_role(part)).join(table)
+}
+
+fn Agreed.fill_time_and_role(self, text: Str) -> Text {
+  text.replace("$time", @time).replace("$role", @role)
 }
 
 pub type Values = Map<Text, Text>

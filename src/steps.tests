@@ -41,7 +41,8 @@ test "the agreed values go into every key and text" {
     :abort("not $role"),
   ]
 
-  expect written.map(step => step.filled_in("noon", "x$time")) == [
+  agreed = Agreed { time: "noon", role: "x$time", table: each(none, "big") }
+  expect written.map(step => step.filled_in(agreed)) == [
     :set("noon/x$time", "x$time $5"),
     :add("noon", 1),
     :delete("x$time"),
@@ -49,6 +50,14 @@ test "the agreed values go into every key and text" {
     :check("noon", :missing),
     :abort("not x$time"),
   ]
+}
+
+test "a table goes in too, and a $ in its name or the role's is plain text" {
+  agreed = Agreed { time: "noon", role: "r$table", table: "t$role$time" }
+  expect Step.set("$table/$role/$time/$table", "$$table").filled_in(agreed)
+    == :set("t$role$time/r$table/noon/t$role$time", "$t$role$time")
+  expect Step.delete("$$table $$role").filled_in(Agreed { ..agreed, role: "table", table: "role" })
+    == :delete("$role $table")
 }
 
 test "each comparison, below its limit, at it and above it" {

@@ -17,8 +17,7 @@ proof fn outcome_is_accounted_for(
   prove every team: Team {
     if is_fair(arrived.entries, team) {
       is_fair(after.entries, team)
-        and steps_of(arrived.entries, team.seats, team.time)
-          == steps_of(after.entries, team.seats, team.time)
+        and steps_of(arrived.entries, team.seats, team) == steps_of(after.entries, team.seats, team)
     }
   } by {
     team_reads_the_same(arrived.entries, after.entries, team)
@@ -28,10 +27,10 @@ proof fn outcome_is_accounted_for(
 proof fn team_reads_the_same(before: Entries, after: Entries, team: Team) {
   require keeps_endings(before, after) and is_fair(before, team)
   claim is_fair(after, team)
-  claim steps_of(before, team.seats, team.time) == steps_of(after, team.seats, team.time)
+  claim steps_of(before, team.seats, team) == steps_of(after, team.seats, team)
 
   prove every seat in team.seats {
-    steps_for(before, seat, team.time) == steps_for(after, seat, team.time)
+    steps_for(before, seat, team) == steps_for(after, seat, team)
   }
 }
 
