@@ -5,6 +5,10 @@ pub data Period { start: Int, end: Int }
 
 pub spec fn Period.has(self, minute: Int) -> Bool { @start <= minute < @end }
 
+pub fn Period.overlaps(self, other: Period) -> Bool {
+  max(@start, other.start) < min(@end, other.end)
+}
+
 // Each block of 64 minutes has a bit for each of them, so neither booking nor looking gets slower
 // as a diary fills, and a whole day takes just a few words.
 pub type Diary { blocks: Map<Int, u64> }

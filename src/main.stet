@@ -1,6 +1,7 @@
 import cli
 import io
 import system
+import time { Date }
 import ./database { Refusal }
 import ./events { Event }
 import ./journal { Damaged, Unconfirmed }
@@ -18,6 +19,7 @@ type Command =
   | submit(script: cli.File?)  // run a script, from a file or standard input
   | cancel(name: Text)         // withdraw a waiting transaction
   | teams                      // list the teams that have formed
+  | schedule(day: Date)        // list the teams that play on a date, in order of their starts
   | waiting                    // list the waiting transactions, and their unmet conditions
   | status(names: List<Text>)  // say how these transactions stand, or all of them
   | get(key: Text)             // print a committed value
@@ -59,6 +61,7 @@ fn run(folder: Path, command: Command) -> Text {
       report.statuses(db, [name])
     }
     :teams => report.teams(store.load(folder))
+    :schedule(day) => report.schedule(store.load(folder), day)
     :waiting => report.waiting(store.load(folder))
     :status(names) => status(folder, names)
     :get(key) => {

@@ -441,6 +441,53 @@ fn with_busy_evening(scene: fn()) {
   })
 }
 
+test "a day's sheet has each team that plays in it, by start and then by number" with scenarios {
+  with_busy_evening(() => {
+    night = "on 2027-01-14 at 00:00 01:29 01:30"
+    script = ask("gus", "go", "hal", "black", "using big; on 2027-01-14 at 12:00; lasting 30")
+      + ask("hal", "go", "gus", "white", "on 2027-01-14 at 12:00")
+      + ask("ann", "siege", "bob", "tank", "using big; on 2027-01-13 at 23:00; lasting 150")
+      + ask("bob", "siege", "ann", "healer", "on 2027-01-13 at 23:00")
+      + ask("cy", "darts", "dee", "first", "using big; {night}; lasting 45")
+      + ask("dee", "darts", "cy", "second", night)
+      + ask("eve", "pool", "fay", "spots", "on 2027-01-14 at 12:00")
+      + ask("fay", "pool", "eve", "stripes", "on 2027-01-14 at 12:00")
+    expect submit_script(script) == """
+      gus-go: committed on team 4, as black at 2027-01-14T12:00 until 12:30 on big
+      hal-go: committed on team 4, as white at 2027-01-14T12:00 until 12:30 on big
+      ann-siege: committed on team 5, as tank at 2027-01-13T23:00 until 01:30 on big
+      bob-siege: committed on team 5, as healer at 2027-01-13T23:00 until 01:30 on big
+      cy-darts: committed on team 6, as first at 2027-01-14T01:30 until 02:15 on big
+      dee-darts: committed on team 6, as second at 2027-01-14T01:30 until 02:15 on big
+      eve-pool: committed on team 7, as spots at 2027-01-14T12:00
+      fay-pool: committed on team 7, as stripes at 2027-01-14T12:00
+
+      """
+
+    // Team 2 ended just as this day began.
+    expect output_of("schedule 2027-01-14") == """
+      team 5 plays siege at 2027-01-13T23:00 until 01:30 on big: ann as tank, bob as healer
+      team 6 plays darts at 2027-01-14T01:30 until 02:15 on big: cy as first, dee as second
+      team 4 plays go at 2027-01-14T12:00 until 12:30 on big: gus as black, hal as white
+      team 7 plays pool at 2027-01-14T12:00: eve as spots, fay as stripes
+
+      """
+    expect output_of("schedule 2027-01-15") == ""
+  })
+}
+
+test "a bad date is a wrong command line, whether or not there's a database" with scenarios {
+  with_lounge(() => {
+    folder = each("db", "other")
+    for day in [
+      "", "2027-02-29", "2027-1-14", "today", "2027-01-14T19:00", "2027-01-14..2027-01-15",
+    ] {
+      ran = run_command("{folder} schedule {day}")
+      expect (ran.exit_code, ran.stdout) == (2, "")
+    }
+  })
+}
+
 test "a group waits if its members share no table, or none is free when they are" with scenarios {
   with_busy_evening(() => {
     twice = "on 2027-01-13 at 18:01 20:00"
@@ -541,6 +588,7 @@ test "a team may play from the calendar's first minute, or past its last" with s
     _ = submit_script(ask("ann", "go", "bob", "a", terms) + ask("bob", "go", "ann", "b", terms))
     sheet = "team 1 plays go at {day}T{start} until {start}: ann as a, bob as b\n"
     expect output_of("teams") == sheet
+    expect output_of("schedule {day}") == sheet
   })
 }
 
@@ -664,7 +712,16 @@ test "every command agrees that there's a database just if a submit has succeede
     if each(false, true) { io.make_folders("db") }
     script: Text? = each(none, "", "oops", gift("a", 0), gift("a", 0) + gift("a", 1))
     is_made = script is some(text) and run_command("db submit", input: text).exit_code == 0
-    for command in ["cancel x", "teams", "waiting", "status", "status x", "get x", "values"] {
+    for command in [
+      "cancel x",
+      "teams",
+      "schedule 2027-01-14",
+      "waiting",
+      "status",
+      "status x",
+      "get x",
+      "values",
+    ] {
       ran = run_command("db {command}")
       if is_made {
         expect ran.exit_code == if command.ends_with(" x") { 1 } else { 0 }

@@ -1,5 +1,6 @@
 // A slow model of the lounge, which shares no code with the engine.
 import random
+import time { Date }
 import ./database { Database }
 import ./events { Event }
 import ./report
@@ -338,10 +339,24 @@ fn Model.expect_same_as(self, db: Database) {
   }
 
   expect report.teams(db) == listing
+  for day in 0..days.size { @expect_schedule(db, day, listing.lines()) }
   expect db.values == Map.of_pairs(numbers.map((key, number) => (Text(key), "{number}")))
   expect db.entries.size == endings.size + @waiting.size
   for name, ending in endings { expect report.statuses(db, [name]) == "{name}: {ending}\n" }
   @expect_report(report.waiting(db), @waiting.map(sign_up => sign_up.name))
+}
+
+// The lines are those of all the teams.
+fn Model.expect_schedule(self, db: Database, day: Int, lines: [Str]) {
+  var sheet = ""
+  for slot in slots {
+    for at, game in @teams {
+      is_on_day = slot / hours.size == day or game.last_minute() / 1440 == day
+      if game.slot == slot and is_on_day { sheet.add("{lines[at]}\n") }
+    }
+  }
+
+  expect report.schedule(db, Date.parse(days[day]) else panic("no such day")) == sheet
 }
 
 fn some_of<T: Copy + Owned>(edit rng: random.Rng, items: [T], most: Int) -> List<T> {

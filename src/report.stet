@@ -1,8 +1,9 @@
 // The text that the commands print.
+import time { Date }
 import ./database { Database, Refusal }
 import ./events { Event }
 import ./matching { Team, Unmet }
-import ./times
+import ./times { Time }
 import ./transactions { Request, Transaction }
 
 // Says how the script's transactions stand, and any earlier ones that ended along with them.
@@ -79,12 +80,24 @@ fn listed(words: [Text], conjunction: Str) -> Text {
 
 pub fn teams(db: Database) -> Text {
   var text = ""
+  for at, team in db.teams { text.add(team_line(at, team)) }
+  text
+}
+
+pub fn schedule(db: Database, date: Date) -> Text {
+  day = Time { day: date.day_number(), minute: 0 }.lasting(24 * 60)
+  var playing = List<Size>()
   for at, team in db.teams {
-    seats = team.seats.map(seat => "{seat.player} as {seat.role}")
-    text.add("team {at + 1} plays {team.game} {booking(team)}: {seats.join(", ")}\n")
+    if team.period().overlaps(day) { playing.push(at) }
   }
 
-  text
+  playing.sort_by(at => (db.teams[at].period().start, at))
+  playing.map(at => team_line(at, db.teams[at])).join("")
+}
+
+fn team_line(at: Size, team: Team) -> Text {
+  seats = team.seats.map(seat => "{seat.player} as {seat.role}")
+  "team {at + 1} plays {team.game} {booking(team)}: {seats.join(", ")}\n"
 }
 
 pub fn values(db: Database, prefix: Str) -> Text {
