@@ -31,6 +31,11 @@ pub fn Diary.is_free(self, period: Period) -> Bool {
   require period.start < period.end
   claim result == @has_room_for(period)
 
+  // A search for a team with no length asks this of every start that it tries.
+  if period.end - 1 == period.start {
+    return ((@blocks.get(period.start >> 6) else 0) >> (period.start & 63)) & 1 == 0
+  }
+
   for block in period.start.floor_div(64)..(period.end - 1).floor_div(64) + 1 {
     invariant every minute: Int {
       not (period.has(minute) and minute < block * 64 and @is_busy(minute))
