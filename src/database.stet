@@ -102,7 +102,7 @@ pub fn Database.submit(edit self, transaction: Transaction) -> List<Event> {
     @accounts_for(transaction.name, old self)
   }
 
-  // No earlier time suits all of a new team.
+  // A new team takes no more than was asked for, and no earlier start would do.
   claim every at in (old @teams).size..@teams.size {
     is_earliest(@entries, @teams[..at], @teams[at])
   }

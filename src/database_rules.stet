@@ -150,9 +150,21 @@ spec fn would_do(entries: Entries, older: [Team], team: Team, start: Time, table
     }
 }
 
-// Says that no earlier start would do, on any table or on none.
+// Says that the team has a length only if a member gave that one, and a table only if one named
+// any.
+spec fn takes_no_more(entries: Entries, team: Team) -> Bool {
+  (team.length is none or any seat in team.seats {
+    request_of(entries, seat.transaction) is some(request) and request.length == team.length
+  })
+    and (team.table is none or any seat in team.seats {
+      request_of(entries, seat.transaction) is some(request) and not request.tables.is_empty()
+    })
+}
+
+// Says that no earlier start would do, on any table or on none. A team that took more than it was
+// asked to could meet that and still be late.
 spec fn is_earliest(entries: Entries, older: [Team], team: Team) -> Bool {
-  every other: Time {
+  takes_no_more(entries, team) and every other: Time {
     every table: Text? {
       not (other.is_before(team.time) and would_do(entries, older, team, other, table))
     }

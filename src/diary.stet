@@ -1,7 +1,10 @@
-// The minutes in which a player or a table is busy. Minutes are numbered from the start of 1970.
+// The minutes in which a player or a table is busy.
+
+// Counted from the start of 1970. It covers every date, and a game that runs on past the last.
+pub type MinuteNumber = Int where -719_528 * 1440 <= it <= (2_932_896 + 2) * 1440
 
 // From the start up to, but not including, the end.
-pub data Period { start: Int, end: Int }
+pub data Period { start: MinuteNumber, end: MinuteNumber } where start < end
 
 pub spec fn Period.has(self, minute: Int) -> Bool { @start <= minute < @end }
 
@@ -28,12 +31,14 @@ pub spec fn Diary.has_room_for(self, period: Period) -> Bool {
 }
 
 pub fn Diary.is_free(self, period: Period) -> Bool {
-  require period.start < period.end
   claim result == @has_room_for(period)
 
   // A search for a team with no length asks this of every start that it tries.
   if period.end - 1 == period.start {
-    return ((@blocks.get(period.start >> 6) else 0) >> (period.start & 63)) & 1 == 0
+    word = @blocks.get(period.start.floor_div(64)) else 0
+    prove period.has(period.start)
+      and @is_busy(period.start) == has_bit(word, period.start.floor_mod(64))
+    return (word >> period.start.floor_mod(64)) & 1 == 0
   }
 
   for block in period.start.floor_div(64)..(period.end - 1).floor_div(64) + 1 {
@@ -53,7 +58,6 @@ pub fn Diary.is_free(self, period: Period) -> Bool {
 }
 
 pub fn Diary.book(edit self, period: Period) {
-  require period.start < period.end
   claim every minute: Int {
     @is_busy(minute) == ((old self).is_busy(minute) or period.has(minute))
   }

@@ -147,12 +147,30 @@ pub fn book(edit bookings: Bookings, team: Team) {
     }
   }
 
-  period = team.period()
-  for seat in team.seats {
-    bookings.players.get_or_insert(seat.player, Diary()).book(period)
+  if team.table is some(table) { book_one(edit bookings.tables, table, team.period()) }
+  for at, seat in team.seats {
+    invariant every player: Text {
+      every minute: Int {
+        is_booked(bookings.players, player, minute)
+          == (is_booked((old bookings).players, player, minute)
+            or (team.period().has(minute)
+              and any done in team.seats[..at] { done.player == player }))
+      }
+    }
+
+    book_one(edit bookings.players, seat.player, team.period())
+  }
+}
+
+fn book_one(edit diaries: Diaries, name: Str, period: Period) {
+  claim every other: Text {
+    every minute: Int {
+      is_booked(diaries, other, minute)
+        == (is_booked(old diaries, other, minute) or (other == name and period.has(minute)))
+    }
   }
 
-  if team.table is some(table) { bookings.tables.get_or_insert(table, Diary()).book(period) }
+  diaries.get_or_insert(name, Diary()).book(period)
 }
 
 // Says that what's reported of the group is so.
@@ -176,11 +194,10 @@ pub spec fn is_true_of(condition: Unmet, group: [Member], asker: Str, bookings: 
         }
       }
     :no_shared_table(players) => (every player: Text {
-      players.has(player) == any member in group {
-        member.request.player == player and not member.request.tables.is_empty()
-      }
+      players.has(player) == has_named_tables(group, player)
     }) and every table: Text? { not all_accept(group, table) }
-    :no_free_table(tables) => not all_accept(group, none)
+    :no_free_table(tables) => not tables.is_empty()
+      and not all_accept(group, none)
       and (every table: Text { tables.has(table) == all_accept(group, table) })
       and every start: Time {
         every length: Length { not works(group, bookings, start, length, tables) }
@@ -200,6 +217,12 @@ spec fn is_complete(group: [Member]) -> Bool {
 
 pub spec fn is_present(group: [Member], player: Str) -> Bool {
   any member in group { member.request.player == player }
+}
+
+spec fn has_named_tables(group: [Member], player: Str) -> Bool {
+  any member in group {
+    member.request.player == player and not member.request.tables.is_empty()
+  }
 }
 
 // Says that these players are members who name only each other, and that the asker isn't one.
@@ -239,6 +262,7 @@ pub fn match_group(group: [Member], asker: Request, bookings: Bookings) -> Match
 
   claim if result is :ready(team) { is_table_free(bookings, team.table, team.period()) }
   claim if result is :ready(team) { is_longest(group, team.length) }
+  claim if result is :ready(team) { team.table is none or not all_accept(group, none) }
 
   // A group is never kept waiting without a reason, and each reason is true.
   claim if result is :unmet(conditions) { not conditions.is_empty() }
@@ -259,8 +283,11 @@ pub fn match_group(group: [Member], asker: Request, bookings: Bookings) -> Match
 
   length = longest(group)
   minutes = length else 1
-  var start = earliest_time(group, bookings, minutes, tables: [])
-  if start is none { unmet.push(:no_shared_time(players)) }
+  free_start = earliest_time(group, bookings, minutes, tables: [])
+  if free_start is none { unmet.push(:no_shared_time(players)) }
+  prove if free_start is none {
+    is_true_of(:no_shared_time(players), group, asker.player, bookings)
+  }
 
   assigned = roles.assign(group.map(member => member.request.roles)) catch shortage {
     unmet.push(:too_few_roles(shortage.members.map(i => players[i]), shortage.roles))
@@ -268,14 +295,19 @@ pub fn match_group(group: [Member], asker: Request, bookings: Bookings) -> Match
   }
 
   tables = shared_tables(group)
+  var start = free_start
   if tables.is_empty() {
-    choosy = group.filter(member => not member.request.tables.is_empty())
+    choosy = players_with_tables(group)
     if not choosy.is_empty() {
-      unmet.push(:no_shared_table(choosy.map(member => member.request.player)))
+      prove is_true_of(:no_shared_table(choosy), group, asker.player, bookings)
+      unmet.push(:no_shared_table(choosy))
     }
-  } else if start is not none {
+  } else if free_start is not none {
     start = earliest_time(group, bookings, minutes, tables)
-    if start is none { unmet.push(:no_free_table(tables)) }
+    if start is none {
+      prove is_true_of(:no_free_table(tables), group, asker.player, bookings)
+      unmet.push(:no_free_table(tables))
+    }
   }
 
   time = start else return :unmet(unmet)
@@ -353,6 +385,13 @@ fn longest(group: [Member]) -> Length? {
   claim is_longest(group, result)
 
   group.filter_map(member => member.request.length).max()
+}
+
+fn players_with_tables(group: [Member]) -> List<Text> {
+  claim result.is_empty() == all_accept(group, none)
+  claim every player: Text { result.has(player) == has_named_tables(group, player) }
+
+  group.filter(member => not member.request.tables.is_empty()).map(member => member.request.player)
 }
 
 // Returns the tables that everyone with tables named, in the order that the first of them gave.

@@ -17,6 +17,11 @@ pub fn Time.is_before(self, other: Time) -> Bool {
 }
 
 pub fn Time.lasting(self, length: Length) -> Period {
+  // The claims about who's busy rely on this, so it's stated a second way.
+  claim every minute: Int {
+    result.has(minute) == (0 <= minute - @day * 1440 - @minute < length)
+  }
+
   start = @day * 24 * 60 + @minute
   Period { start, end: start + length }
 }

@@ -22,6 +22,33 @@ proof fn outcome_is_accounted_for(
   } by {
     team_reads_the_same(arrived.entries, after.entries, team)
   }
+
+  prove every team: Team {
+    if arrived.has_room_for(team) {
+      every other in arrived.teams { not clash(other, team) }
+    }
+  } by {
+    room_means_no_clash(arrived, team)
+  }
+
+  prove every team: Team {
+    if is_earliest(arrived.entries, arrived.teams, team) {
+      is_earliest(after.entries, arrived.teams, team)
+    }
+  } by {
+    still_earliest(arrived.entries, after.entries, arrived.teams, team)
+  }
+}
+
+proof fn room_means_no_clash(db: Database, team: Team) {
+  require db.has_room_for(team)
+  claim every other in db.teams { not clash(other, team) }
+}
+
+proof fn still_earliest(before: Entries, after: Entries, older: [Team], team: Team) {
+  require every name: Text { request_of(before, name) == request_of(after, name) }
+  require is_earliest(before, older, team)
+  claim is_earliest(after, older, team)
 }
 
 proof fn team_reads_the_same(before: Entries, after: Entries, team: Team) {
