@@ -48,6 +48,7 @@ pub fn Diary.is_free(self, period: Period) -> Bool {
 
     clashes = (@blocks.get(block) else 0) & period.bits_in(block)
     if clashes != 0 {
+      // The lowest bit is a minute that's both wanted and busy.
       spec first = block * 64 + clashes.trailing_zeros()
       prove period.has(first) and @is_busy(first)
       return false
