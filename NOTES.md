@@ -42,8 +42,8 @@ None.
 - A team plays for the longest length that any member gave, or else just for its starting minute.
   The minute at which it ends is free.
 - A team takes a table only if a member has `using`, and then one that every such member named. An
-  earlier start beats a favorite table. At that start, the oldest of those members gets their favorite
-  of the tables that would do. If a step then fails, no other table is tried.
+  earlier start beats a favorite table. At that start, the oldest of those members gets their
+  favorite of the tables that would do. If a step then fails, no other table is tried.
 - A waiting or aborted group holds nothing, and no team is moved to make room.
 - The two unmet conditions about time look at the whole length, and ignore tables. At most one about
   tables follows all the others.
@@ -51,6 +51,8 @@ None.
 - `lasting 1` isn't the same contents as no `lasting`, since only it is reported with an `until`.
 - `schedule` lists a team on each date that it plays in, so not on the one at whose 00:00 it ends.
 - Teams from before there were lengths and tables have neither, whatever keys their steps wrote.
+- A release from before then can't open a database once this one has saved a request in it, and
+  calls it damaged.
 
 ### The rest
 
@@ -62,7 +64,7 @@ None.
   member is moved to another of their roles only if a later one would otherwise have none.
 - Unmet conditions are worked out from the saved requests at each report. Times, lengths, tables and
   roles are judged among the partners who are already waiting. That a player isn't asked for is only
-  said once no partner is absent. If several sets of members are short of roles, one of them is named.
+  said once no partner is absent. If several sets of members are short of roles, one is named.
 - A syntax error, a name that's reused for different contents, or a second waiting request from one
   player for one game refuses the whole script. Layout and comments don't count as contents.
 - Names, roles, tables and keys are single words, and are compared exactly, so `Ann` isn't `ann`. No

@@ -2,8 +2,9 @@
 
 `entangle` is a storage engine for entangled transactions. Each one pauses at a request that names
 its partners, times and roles. Once all the partners are waiting and their terms fit, the engine
-picks the earliest shared time and a role for each, runs their remaining steps, and commits them all
-or none. Teams, waiting requests and values are kept in a folder, and survive kills and power cuts.
+picks the earliest shared time, a role for each and a table if they want one, runs their remaining
+steps, and commits them all or none. Teams, waiting requests and values are kept in a folder, and
+survive kills and power cuts.
 
 ## Try it
 
@@ -43,13 +44,15 @@ begin cy-raid
     with ann bob
     on 2027-01-12..2027-01-31 at 20:00
     as healer bard
+    lasting 150
+    using big corner
 commit
 END
-ann-raid: committed on team 1, as healer at 2027-01-13T20:00
-bob-raid: committed on team 1, as tank at 2027-01-13T20:00
-cy-raid: committed on team 1, as bard at 2027-01-13T20:00
+ann-raid: committed on team 1, as healer at 2027-01-13T20:00 until 22:30 on big
+bob-raid: committed on team 1, as tank at 2027-01-13T20:00 until 22:30 on big
+cy-raid: committed on team 1, as bard at 2027-01-13T20:00 until 22:30 on big
 $ tmp/entangle lounge teams
-team 1 plays raid at 2027-01-13T20:00: ann as healer, bob as tank, cy as bard
+team 1 plays raid at 2027-01-13T20:00 until 22:30 on big: ann as healer, bob as tank, cy as bard
 $ tmp/entangle lounge values
 credits/ann = 5
 plays/ann/2027-01-13T20:00 = healer
@@ -62,6 +65,7 @@ plays/ann/2027-01-13T20:00 = healer
 | `submit [SCRIPT]` | Runs a script, from a file or standard input. It makes the database if needed. |
 | `cancel NAME` | Withdraws a waiting transaction. Its partners go on waiting. |
 | `teams` | Lists the teams that have formed. |
+| `schedule DAY` | Lists those that play in any minute of a date, by start and then by number. |
 | `waiting` | Lists the waiting transactions, each with its unmet conditions. |
 | `status [NAME...]` | Says how transactions stand, and why they aborted. |
 | `get KEY`, `values [PREFIX]` | Print committed values. |
@@ -85,19 +89,28 @@ are quoted as in a shell, and `#` starts a comment.
 | `check KEY >= NUMBER` | Aborts unless that holds. There are also `<`, `<=`, `==`, `!=` and `>`. |
 | `check KEY is VALUE`, `check KEY exists`, `check KEY missing` | The same, for any value. |
 | `abort "REASON"` | Aborts. |
-| `request GAME for PLAYER` | Waits for a team. The three lines below follow it, and may repeat. |
+| `request GAME for PLAYER` | Waits for a team. The lines below follow it, in any order. |
 | `with PLAYER...` | Names partners, all of whom have to request the same game. |
 | `on DAYS... at TIME...` | Offers each time on each day. DAYS is a date, or `FIRST..LAST`. |
 | `as ROLE...` | Offers roles, with the favorite first. No two members get the same one. |
+| `lasting MINUTES` | Optional. Asks to play for at least this long, from 1 to 1440. |
+| `using TABLE...` | Optional. Asks for one of these tables, with the favorite first. |
+
+All of a request's lines but `lasting` may repeat. A team plays for the longest length that a member
+gave, or else for one minute. It gets the earliest offered start at which its members are free for
+all that time. If any of them has `using`, a table that each of those named has to be free too.
 
 A transaction has at most one request, and with none it runs at once. After the request, `$time` and
-`$role` stand for what the group agreed on. A waiting transaction holds no locks and has written
-nothing. When its group matches, each member runs from its first step on the latest values, oldest
-member first. If any of them aborts, they all do. NOTES.md has the finer rules.
+`$role` stand for what the group agreed on, and so does `$table` if the request has `using`. A
+waiting transaction holds no locks and has written nothing. When its group matches, each member runs
+from its first step on the latest values, oldest member first. If any of them aborts, they all do.
+NOTES.md has the finer rules.
 
 Every command reads the whole history into memory, which takes about 0.2 s for 120,000 transactions.
 Groups are meant to be small. Reporting on a waiting group takes up to 1 s for 200 members, and 20 s
-for 500, if each offers as many roles.
+for 500, if each offers as many roles. With twenty tables booked hourly for a year (87,600 teams), a
+sign-up takes about 0.5 s. Its search grows with the starts offered times the tables named, and takes
+up to 3 s for a pair who offer every minute of that year and find none free.
 
 ## What's proved, and what's tested
 
@@ -111,18 +124,23 @@ Of every team that the engine holds, whether it has just formed or was replayed 
 
 - Each member asked for the team's game, offered its one time, and has a role that they offered and
   that no teammate has. Every partner that they named is on the team.
-- Nobody is on two teams at the same time, and a transaction with a request only commits on a team.
+- It plays for at least each length that a member gave, and on a table that's named by each member
+  who named any.
+- No player and no table has two teams in the same minute.
+- A transaction with a request only commits on a team.
 - A team is never changed or dropped, and a transaction that has ended stays as it ended.
 
 Of each transaction that's submitted or canceled:
 
-- If it forms a team, then at every earlier time some member didn't offer to play or had a team.
-- Nobody is left waiting who could play: no set of waiting requests has all its partners, a free
-  time in common and a role each. That's true of an empty database, and each submit and cancel keeps
-  it so.
+- If it forms a team, that has a length only if a member gave that one, and a table only if a member
+  named any. No earlier start would do: a member didn't offer it or had a team during that length,
+  or they needed a table and none that they shared was free for all of it.
+- Nobody is left waiting who could play: no set of waiting requests has all its partners, a role
+  each and a start in common from which they, and a table if they need one, are free for long
+  enough. That's true of an empty database, and each submit and cancel keeps it so.
 - If it commits, every step of every member has passed, and the values are just what those steps
   leave when they run in order, with `set`, `add`, `delete` and `check` as described above.
-- It only aborts if a step of its own fails, or one of its group's does at their earliest free time.
+- It only aborts if a step of its own fails, or one of its group's does at their earliest start.
   Then no value changes and no team forms.
 - All the members of a group end the same way, and no other transaction changes. A cancel changes
   only the transaction that it names.
@@ -132,26 +150,30 @@ Of each transaction that's submitted or canceled:
   read back as that event.
 
 Each unmet condition that's found for a group is true of it: a partner is absent, some members name
-only each other, no time suits them all, or some members outnumber the roles that they offer.
+only each other, no time suits them all, some members outnumber the roles that they offer, the members
+with tables share none, or no shared table is free at a time that suits them all.
 
 ### Checked at run time
 
 Every command checks the journal's size and checksum. It also checks each event as it's replayed,
 which is why the rules about teams hold whatever the journal says. A database that fails either is
-refused as damaged. Replay doesn't check again that a time was the earliest, that the writes were
-right, or that nobody was left waiting who could play.
+refused as damaged. Replay doesn't check again that a time was the earliest, that a team took no more
+than was asked for, that the writes were right, or that nobody was left waiting who could play.
 
 ### Only tested
 
 - That those events all reach the journal, and that kills, power cuts, a failing disk and
   simultaneous commands lose nothing that was reported, and never leave part of a group. These are
   simulated, as is a folder that's replaced during a command. test/kills.sh kills the real program.
-- That no outsider joins a group, that members run and pick roles oldest first, that `$time` and
-  `$role` are filled in, and which member and reason an abort names.
-- The text of the reports: who is listed, that no unmet condition is left out, and that teams, times
-  and roles are printed as they're kept.
+- That no outsider joins a group, that members run and pick roles oldest first, that the oldest
+  member with tables gets their favorite, that `$time`, `$role` and `$table` are filled in, and which
+  member and reason an abort names.
+- The text of the reports: who is listed, which teams are on a day's schedule, that no unmet
+  condition is left out or out of order, and that teams, times, tables and roles are printed as
+  they're kept.
 - Reading scripts and dates, and reading a database that the first release wrote.
-- That long lists of dates and times are matched quickly.
+- That a team with no length plays for just one minute.
+- That long lists of dates and times are matched quickly, even beside a year of bookings.
 
 For the second and third of those, random weeks of sign-ups are compared with a model that tries
 every subset of the requests (src/model.tests). Some of the weeks are also run through the commands.
