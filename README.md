@@ -110,7 +110,7 @@ Every command reads the whole history into memory, which takes about 0.2 s for 1
 Groups are meant to be small. Reporting on a waiting group takes up to 1 s for 200 members, and 20 s
 for 500, if each offers as many roles. With twenty tables booked hourly for a year (87,600 teams), a
 sign-up takes about 0.5 s. Its search grows with the starts offered times the tables named, and takes
-up to 3 s for a pair who offer every minute of that year and find none free.
+about 3 s for a pair who offer every minute of that year and find none free.
 
 ## What's proved, and what's tested
 
