@@ -2,7 +2,13 @@
 
 ## Open questions about the spec
 
-None.
+The ticket for `call-off` doesn't mention groups that are waiting for the minutes that it frees. Rule
+4 says that they can't be left waiting, so `call-off` matches them at once. That raises two questions:
+
+1. Who goes first if several groups want those minutes? For now it's the group with the oldest
+   waiting request, and not the one that was complete first.
+2. Should `call-off` print the groups that it lets commit or abort, as `submit` does? For now it
+   doesn't, since the ticket gives its output as the members' statuses. `teams` and `status` show them.
 
 ## Rules that must always hold
 
@@ -12,9 +18,12 @@ None.
 4. We get the earliest start that works for all of us, table included, and we aren't left waiting if
    we could play.
 5. No player and no table ever has two teams in the same minute, and nobody on my team has my role.
+   A team that's called off doesn't count.
 6. A kill or a power cut takes back nothing that was reported, and never leaves half a group.
 7. Sending my transaction again never runs it twice.
 8. If I named tables, I play on one of them. I play for at least any length that I gave.
+9. My team is called off for all of us or for none, even through a kill, and it never comes back.
+10. Calling off a team frees only what it held. Every other team keeps its players, time and table.
 
 ## Other rules
 
@@ -54,6 +63,17 @@ None.
 - A release from before then can't open a database once this one has saved a request in it, and
   calls it damaged.
 
+### Calling off a team
+
+- A waiting group that a call-off lets play runs its steps then, on the latest values, and may abort.
+  That's saved with the call-off, whole or not at all. Any refund comes later.
+- A group that still can't play goes on waiting, and none of its steps is tried again.
+- A team isn't moved to an earlier start or a better table that a call-off has freed.
+- A team's number is read as a script's numbers are, so `01` and `+1` mean team 1. But one that's too
+  large for 64 bits is just a number that no team has had.
+- A release from before `call-off` can't open a database once a team in it has been called off, and
+  calls it damaged.
+
 ### The rest
 
 - Times are the lounge's own, with no zone.
@@ -79,5 +99,6 @@ None.
 - If the folder is renamed or replaced, a command that's running finishes on the database that it
   opened. So restore a backup by moving a folder into place, and not by copying over the files. The
   folder may be a link, but `head` and `journal` may not.
-- A journal is also damaged if an event in it breaks rule 1, 2, 5 or 8, repeats an arrival, or ends
-  a transaction that isn't waiting. So making those rules stricter could refuse an existing database.
+- A journal is also damaged if an event in it breaks rule 1, 2, 5 or 8, repeats an arrival, ends a
+  transaction that isn't waiting, or calls off a team that's unknown or already called off. So making
+  those rules stricter could refuse an existing database.
