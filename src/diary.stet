@@ -73,6 +73,21 @@ pub fn Diary.book(edit self, period: Period) {
   }
 }
 
+pub fn Diary.release(edit self, period: Period) {
+  claim every minute: Int {
+    @is_busy(minute) == ((old self).is_busy(minute) and not period.has(minute))
+  }
+
+  for block in period.start.floor_div(64)..(period.end - 1).floor_div(64) + 1 {
+    invariant every minute: Int {
+      @is_busy(minute)
+        == ((old self).is_busy(minute) and not (period.has(minute) and minute < block * 64))
+    }
+
+    @blocks.get_or_insert(block, 0) &= ~period.bits_in(block)
+  }
+}
+
 // The block has to have some of the period's minutes.
 fn Period.bits_in(self, block: Int) -> u64 {
   proved require @start < block * 64 + 64 and block * 64 < @end

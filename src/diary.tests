@@ -27,3 +27,13 @@ test "a period is free just if it overlaps no booking" (periods: List<(Start, Mi
     }
   }
 }
+
+test "a release frees its own minutes, and not those on either side" {
+  (start, length) = (each(-65, -1, 0, 63, 64), each(1, 64, 65, 1440))
+  var diary = Diary()
+  diary.book(period_of(start - 100, length + 200))
+  diary.release(period_of(start, length))
+  for minute in start - 100..start + length + 100 {
+    expect diary.is_free(period_of(minute, 1)) == (start <= minute < start + length)
+  }
+}
