@@ -19,9 +19,10 @@ pub type Entries = Map<Text, Entry>
 
 pub type Database {
   pub readonly values: Values = Map(),
-  pub readonly entries: Entries = Map(),     // by name, in order of arrival
+  pub readonly entries: Entries = Map(),  // by name, in order of arrival
   waiting: Map<(Text, Text), Text> = Map(),  // the name that waits for each game and player
-  pub readonly teams: List<Team> = [],
+  pub readonly teams: List<Team> = [],  // all that have formed, so that none changes its number
+  pub readonly called_off: Set<Size> = Set(),  // positions in `teams`
   bookings: Bookings = Bookings {},
 }
   // `waiting` lists just the requests whose status is waiting, each under its own game and player.
@@ -72,6 +73,7 @@ pub type Refusal =
   | unknown_name(name: Text)
   | already_waiting(game: Text, player: Text, name: Text)
   | already_finished(name: Text)
+  | unknown_team(number: Text)  // in digits, since it may be too large for an Int
 
 pub fn Database.new() -> Database {
   claim result.is_settled()
@@ -160,6 +162,38 @@ pub fn Database.cancel(edit self, name: Str) -> List<Event> {
       [:canceled(name)]
     }
   }
+}
+
+// Frees a team's players and table for good, and matches the groups that were waiting for them.
+// Teams are numbered from 1. Returns the events that it applied, which have to be saved together.
+pub fn Database.call_off(edit self, number: Int) -> List<Event> {
+  if not (1 <= number <= @teams.size) { fail Refusal.unknown_team("{number}") }
+  if @called_off.has(number - 1) { return [] }
+
+  var applied: List<Event> = [:called_off(number - 1)]
+  @apply(applied[0])
+
+  // One pass will do, since a group that ends frees nothing and completes no other.
+  for name in @waiting_names() {
+    outcome = @match_again(name) else continue
+    @apply(outcome)
+    applied.push(outcome)
+  }
+
+  applied
+}
+
+// Oldest first.
+pub fn Database.waiting_names(self) -> List<Text> {
+  @entries.keys().filter(name => @entry(name).status is :waiting)
+}
+
+// Unlike `settle`, this runs no steps unless the group can play. A request that's still waiting
+// mustn't abort because the values have changed since it arrived.
+fn Database.match_again(self, name: Str) -> Event? {
+  if @entry(name).status is not :waiting { return none }
+  :ready(team) = @match_for(@request(name)) else return none
+  @run_team(team)
 }
 
 // Decides how a transaction that has just arrived ends. Returns none if it has to wait.
@@ -317,6 +351,7 @@ fn Database.admits(self, event: Event) -> Bool {
       none => commit.group.all(name => @entry(name).transaction.request is none)
     }
     :aborted(abort) => @are_waiting(abort.group)
+    :called_off(at) => at < @teams.size and not @called_off.has(at)
   }
 }
 
@@ -357,6 +392,10 @@ fn Database.apply(edit self, take event: Event) {
       steps.apply(edit @values, commit.writes)
     }
     :aborted(abort) => @finish_all(abort.group, :aborted(abort.culprit, abort.reason))
+    :called_off(at) => {
+      matching.release(edit @bookings, @teams[at])
+      _ = @called_off.add(at)
+    }
   }
 }
 

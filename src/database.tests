@@ -178,3 +178,86 @@ test "a team isn't replayed without a table that its members named, or on one th
   team.table = table
   expect database.replay(:committed(commit)) == (table == "small")
 }
+
+// ## Calling off a team
+
+// One of a pair who want the only table at the only time. The steps come before the request.
+fn at_the_table(player: Str, partner: Str, steps: Str = "") -> Text {
+  """
+    begin {player}
+      {steps}
+      request go for {player}
+        with {partner}
+        on 2027-01-11 at 19:00
+        as black white
+        using big
+    commit
+
+    """
+}
+
+fn pair_at_the_table(one: Str, other: Str) -> Text {
+  at_the_table(one, other) + at_the_table(other, one)
+}
+
+test "a team is called off once, and only if it has formed" {
+  var database = Database()
+  _ = database.run(ann_raid + bob_raid)
+  before = copy database
+  for number in [Int.min_value(), 0, 2, Int.max_value()] {
+    expect database.call_off(number) fails :unknown_team(_)
+  }
+
+  expect not database.replay(:called_off(1)) and database == before
+  expect database.call_off(1) == [:called_off(0)]
+  expect database.values == before.values
+
+  // The same pair take its minute, which calling it off again mustn't free.
+  _ = database.run((ann_raid + bob_raid).replace("begin ", "begin second-"))
+  expect database.entry("second-a").status == :on_team(1)
+  after = copy database
+  expect database.call_off(1).is_empty()
+  expect not database.replay(:called_off(0)) and database == after
+}
+
+test "a freed table goes to the group with the oldest request, and the others go on waiting" {
+  var database = Database()
+  _ = database.run(
+    pair_at_the_table("ann", "bob")
+      + at_the_table("fan", "eve")  // Nobody asks for this one, so it's in no group.
+      + at_the_table("cy", "dee")
+      + pair_at_the_table("eve", "fay")
+      + at_the_table("dee", "cy")
+  )
+
+  _ = database.call_off(1)
+  expect database.entry("cy").status == :on_team(1)
+  expect database.waiting_names() == ["fan", "eve", "fay"]
+
+  _ = database.call_off(2)
+  expect database.entry("eve").status == :on_team(2)
+  expect database.waiting_names() == ["fan"]
+}
+
+test "a group that aborts on a freed table leaves it to the next, and no other steps are tried" {
+  var database = Database(), replayed = Database()
+  open = "check closed missing"
+  var applied = database.run(
+    pair_at_the_table("ann", "bob")
+      + at_the_table("lonely", "nobody", open)
+      + at_the_table("cy", "dee", "add paid 1")
+      + at_the_table("dee", "cy", open)
+      + at_the_table("eve", "fay", "add paid 10")
+      + at_the_table("fay", "eve")
+      + "begin close\nset closed yes\ncommit"
+  )
+
+  applied.append(database.call_off(1))
+  expect database.entry("cy").status == :aborted("dee", "closed exists")
+  expect database.entry("eve").status == :on_team(1)
+  expect database.values["paid"] == "10"
+  expect database.waiting_names() == ["lonely"]
+
+  for event in applied { expect replayed.replay(event) }
+  expect replayed == database
+}

@@ -13,6 +13,7 @@ spec fn Database.allows(self, event: Event) -> Bool {
       none => every name in commit.group { request_of(@entries, name) is none }
     }
     :aborted(abort) => can_end(@entries, abort.group)
+    :called_off(at) => at < @teams.size and not @called_off.has(at)
   }
 }
 
@@ -20,7 +21,7 @@ spec fn Database.allows(self, event: Event) -> Bool {
 spec fn Database.has_recorded(self, event: Event, before: Database) -> Bool {
   has_right_values = match event {
     :committed(commit) => steps.has_applied(before.values, @values, commit.writes)
-    :arrived(_) | :canceled(_) | :aborted(_) => identical(@values, before.values)
+    :arrived(_) | :canceled(_) | :aborted(_) | :called_off(_) => identical(@values, before.values)
   }
 
   has_right_values and @teams == before.teams + teams_in(event) and match event {
@@ -32,6 +33,7 @@ spec fn Database.has_recorded(self, event: Event, before: Database) -> Bool {
     }
     :aborted(abort) =>
       have_ended(before.entries, @entries, abort.group, :aborted(abort.culprit, abort.reason))
+    :called_off(_) => identical(@entries, before.entries)
   }
 }
 
@@ -216,7 +218,7 @@ spec fn Database.is_run_of(self, group: [Text], all_steps: [Step], event: Event)
       and are_writes_of(@values, all_steps, commit.writes)
     :aborted(abort) =>
       abort.group == group and group.has(abort.culprit) and not all_pass(@values, all_steps)
-    :arrived(_) | :canceled(_) => false
+    :arrived(_) | :canceled(_) | :called_off(_) => false
   }
 }
 

@@ -5,7 +5,13 @@ import ./matching { Team }
 import ./steps { Write }
 import ./transactions { Transaction }
 
-pub type Event = arrived(Transaction) | committed(Commit) | aborted(Abort) | canceled(name: Text)
+pub type Event =
+  | arrived(Transaction)
+  | committed(Commit)
+  | aborted(Abort)
+  | canceled(name: Text)
+  | called_off(team: Size)  // by its position among all the teams that have formed
+
 pub Event is Bytes { is_saved = true }
 
 // A group is a list of transactions' names.

@@ -173,6 +173,40 @@ fn book_one(edit diaries: Diaries, name: Str, period: Period) {
   diaries.get_or_insert(name, Diary()).book(period)
 }
 
+pub fn release(edit bookings: Bookings, team: Team) {
+  claim every player: Text {
+    every minute: Int {
+      is_booked(bookings.players, player, minute)
+        == (is_booked((old bookings).players, player, minute)
+          and not (team.has_player(player) and team.period().has(minute)))
+    }
+  }
+
+  claim every table: Text {
+    every minute: Int {
+      is_booked(bookings.tables, table, minute)
+        == (is_booked((old bookings).tables, table, minute)
+          and not (team.table == table and team.period().has(minute)))
+    }
+  }
+
+  if team.table is some(table) { release_one(edit bookings.tables, table, team.period()) }
+  for seat in team.seats {
+    release_one(edit bookings.players, seat.player, team.period())
+  }
+}
+
+fn release_one(edit diaries: Diaries, name: Str, period: Period) {
+  claim every other: Text {
+    every minute: Int {
+      is_booked(diaries, other, minute)
+        == (is_booked(old diaries, other, minute) and not (other == name and period.has(minute)))
+    }
+  }
+
+  if edit diaries.get(name) is some(booked) { booked.release(period) }
+}
+
 // Says that what's reported of the group is so.
 pub spec fn is_true_of(condition: Unmet, group: [Member], asker: Str, bookings: Bookings) -> Bool {
   match condition {

@@ -13,16 +13,14 @@ pub fn submission(db: Database, script: [Transaction], applied: [Event]) -> Text
     match event {
       :committed(commit) => names.extend(commit.group)
       :aborted(abort) => names.extend(abort.group)
-      :arrived(_) | :canceled(_) => {}
+      :arrived(_) | :canceled(_) | :called_off(_) => {}
     }
   }
 
   statuses(db, names.keys().sorted_by(name => db.entry(name).arrival))
 }
 
-pub fn waiting(db: Database) -> Text {
-  statuses(db, db.entries.keys().filter(name => db.entry(name).status is :waiting))
-}
+pub fn waiting(db: Database) -> Text { statuses(db, db.waiting_names()) }
 
 pub fn statuses(db: Database, names: [Text]) -> Text {
   names.map(name => "{name}: {status(db, name)}\n").join("")
@@ -111,5 +109,6 @@ pub fn refusal(reason: Refusal) -> Text {
     :unknown_name(name) => "no transaction is named {name}"
     :already_waiting(game, player, name) => "{player} is already waiting for {game}, in {name}"
     :already_finished(name) => "{name} has already finished"
+    :unknown_team(number) => "no team is numbered {number}"
   }
 }
