@@ -5,6 +5,7 @@ import time { Date }
 import ./database { Refusal }
 import ./events { Event }
 import ./journal { Damaged, Unconfirmed }
+import ./matching { Seat }
 import ./report
 import ./script { SyntaxError }
 import ./store { NoDatabase }
@@ -18,12 +19,21 @@ data Options {
 type Command =
   | submit(script: cli.File?)  // run a script, from a file or standard input
   | cancel(name: Text)         // withdraw a waiting transaction
+  | call_off(number: Ordinal)  // call off a team, and free its players and its table
   | teams                      // list the teams that have formed
   | schedule(day: Date)        // list the teams that play on a date, in order of their starts
   | waiting                    // list the waiting transactions, and their unmet conditions
   | status(names: List<Text>)  // say how these transactions stand, or all of them
   | get(key: Text)             // print a committed value
   | values(prefix: Text?)      // list the committed values, or those whose keys begin with PREFIX
+
+// A team's number. It's kept as text, since one that's too large for an Int is only unknown.
+type Ordinal = Text where is_counting_number(it), "must be a whole number from 1 up"
+
+fn is_counting_number(text: Str) -> Bool {
+  digits = text.trim_prefix("+").bytes
+  digits.all(digit => digit.is_digit()) and digits.any(digit => digit != '0')
+}
 
 Options is cli.Cli { folder as "DB", command as "COMMAND" }
 
@@ -60,6 +70,7 @@ fn run(folder: Path, command: Command) -> Text {
       db = store.change(folder, may_create: false, (edit db) => db.cancel(name))
       report.statuses(db, [name])
     }
+    :call_off(number) => call_off(folder, number)
     :teams => report.teams(store.load(folder))
     :schedule(day) => report.schedule(store.load(folder), day)
     :waiting => report.waiting(store.load(folder))
@@ -82,6 +93,18 @@ fn submit(folder: Path, text: [u8]) -> Text {
   })
 
   report.submission(db, transactions, applied)
+}
+
+fn call_off(folder: Path, number: Ordinal) -> Text {
+  var seats = List<Seat>()
+  db = store.change(folder, may_create: false, (edit db) => {
+    team = number.to_int() else fail Refusal.unknown_team(number)
+    applied = db.call_off(team)
+    seats = db.teams[team - 1].seats
+    applied
+  })
+
+  report.statuses(db, seats.map(seat => seat.transaction))
 }
 
 fn status(folder: Path, names: [Text]) -> Text {

@@ -592,6 +592,144 @@ test "a team may play from the calendar's first minute, or past its last" with s
   })
 }
 
+// ## Calling off a team
+
+// Two players who name each other, on the 13th. Only the first has the other terms.
+fn pair(game: Str, players: (Str, Str), roles: (Str, Str), starts: Str, terms: Str = "") -> Text {
+  ask(players.0, game, players.1, roles.0, "on 2027-01-13 at {starts}; {terms}")
+    + ask(players.1, game, players.0, roles.1, "on 2027-01-13 at {starts}")
+}
+
+const paid_raid = ask(
+  "ann",
+  "raid",
+  "bob",
+  "tank",
+  "on 2027-01-13 at 19:00; lasting 180; using big",
+).replace("request", "add credits/ann -5\nrequest")
+
+const raid_called_off = """
+  ann-raid: called off, was on team 1, as tank at 2027-01-13T19:00 until 22:00 on big
+  bob-raid: called off, was on team 1, as healer at 2027-01-13T19:00 until 22:00 on big
+
+  """
+
+// Team 1 has another team in the minute before it, and one in the minute after.
+fn with_three_teams(scene: fn()) {
+  with_machine(() => {
+    script = "begin opening\nset credits/ann 20\ncommit\n"
+      + paid_raid
+      + ask("bob", "raid", "ann", "healer", "on 2027-01-13 at 19:00")
+      + pair("chess", ("ann", "cy"), ("white", "black"), "22:00", "lasting 60; using big")
+      + pair("darts", ("bob", "dee"), ("first", "second"), "18:59")
+    expect submit_script(script) == """
+      opening: committed
+      ann-raid: committed on team 1, as tank at 2027-01-13T19:00 until 22:00 on big
+      bob-raid: committed on team 1, as healer at 2027-01-13T19:00 until 22:00 on big
+      ann-chess: committed on team 2, as white at 2027-01-13T22:00 until 23:00 on big
+      cy-chess: committed on team 2, as black at 2027-01-13T22:00 until 23:00 on big
+      bob-darts: committed on team 3, as first at 2027-01-13T18:59
+      dee-darts: committed on team 3, as second at 2027-01-13T18:59
+
+      """
+    scene()
+  })
+}
+
+test "calling off a team frees just what it held, and only once" with scenarios {
+  with_three_teams(() => {
+    expect output_of("call-off 1") == raid_called_off
+    script = paid_raid
+      + pair(
+        "poker",
+        ("bob", "eve"),
+        ("dealer", "player"),
+        "18:59 19:00",
+        "lasting 90; using big small",
+      )
+      + pair("go", ("fay", "gus"), ("black", "white"), "21:01 22:00 23:00", "lasting 60; using big")
+      + "begin ann-refund\ncheck credits/ann == 15\nadd credits/ann 5\ncommit"
+    expect submit_script(script) == """
+      ann-raid: called off, was on team 1, as tank at 2027-01-13T19:00 until 22:00 on big
+      bob-poker: committed on team 4, as dealer at 2027-01-13T19:00 until 20:30 on big
+      eve-poker: committed on team 4, as player at 2027-01-13T19:00 until 20:30 on big
+      fay-go: committed on team 5, as black at 2027-01-13T23:00 until 00:00 on big
+      gus-go: committed on team 5, as white at 2027-01-13T23:00 until 00:00 on big
+      ann-refund: committed
+
+      """
+
+    expect output_of("call-off 1") == raid_called_off
+    pool =
+      pair("pool", ("ann", "dee"), ("spots", "stripes"), "19:00 20:30", "lasting 90; using big")
+    expect submit_script(pool) == """
+      ann-pool: committed on team 6, as spots at 2027-01-13T20:30 until 22:00 on big
+      dee-pool: committed on team 6, as stripes at 2027-01-13T20:30 until 22:00 on big
+
+      """
+    expect output_of("schedule 2027-01-13") == """
+      team 3 plays darts at 2027-01-13T18:59: bob as first, dee as second
+      team 4 plays poker at 2027-01-13T19:00 until 20:30 on big: bob as dealer, eve as player
+      team 6 plays pool at 2027-01-13T20:30 until 22:00 on big: ann as spots, dee as stripes
+      team 2 plays chess at 2027-01-13T22:00 until 23:00 on big: ann as white, cy as black
+      team 5 plays go at 2027-01-13T23:00 until 00:00 on big: fay as black, gus as white
+
+      """
+    expect run_command("db call-off 7") == complaint(1, "no team is numbered 7")
+  })
+}
+
+test "a team that's called off isn't listed, and its members have finished" with scenarios {
+  with_three_teams(() => {
+    expect output_of("call-off {each("1", "01", "+1")}") == raid_called_off
+    expect output_of("status ann-raid bob-raid") == raid_called_off
+    expect run_command("db cancel bob-raid") == complaint(1, "bob-raid has already finished")
+    expect output_of("teams") == """
+      team 2 plays chess at 2027-01-13T22:00 until 23:00 on big: ann as white, cy as black
+      team 3 plays darts at 2027-01-13T18:59: bob as first, dee as second
+
+      """
+  })
+}
+
+test "a group that was waiting for a called-off team's table or player plays at once"
+    with scenarios {
+  with_three_teams(() => {
+    _ = submit_script(
+      pair("go", ("fay", "gus"), ("black", "white"), "20:00", "using big")
+        + pair("snap", ("bob", "hal"), ("left", "right"), "21:59")
+        + pair("pool", ("ann", "ivy"), ("spots", "stripes"), "21:59", "lasting 2")
+    )
+
+    expect output_of("call-off 1") == raid_called_off
+    expect output_of("status fay-go hal-snap ivy-pool") == """
+      fay-go: committed on team 4, as black at 2027-01-13T20:00 on big
+      hal-snap: committed on team 5, as right at 2027-01-13T21:59
+      ivy-pool: waiting
+        ann and ivy have no free time in common
+
+      """
+  })
+}
+
+test "a whole number from 1 up is looked for, however large, and nothing else is" with scenarios {
+  with_three_teams(() => {
+    for number in ["4", "9223372036854775807", "9223372036854775808", "1" + "0".repeat(40)] {
+      expect run_command("db call-off {number}") == complaint(1, "no team is numbered {number}")
+      expect run_command("other call-off {number}") == complaint(3, "there's no database in other")
+    }
+
+    for wrong in ["", "0", "00", "+0", "+", "++1", "-1", "1.0", "1e0", "1_0", "one", "١", "1 2"] {
+      for folder in ["db", "other"] {
+        ran = run_command("{folder} call-off {wrong}")
+        expect (ran.exit_code, ran.stdout) == (2, "")
+      }
+    }
+
+    expect output_of("teams").lines().size == 3 and not io.exists("other")
+  })
+}
+
 // ## A folder that's replaced while it's in use
 
 test "a database that's moved into place during a submit isn't written over" with scenarios {
@@ -714,6 +852,7 @@ test "every command agrees that there's a database just if a submit has succeede
     is_made = script is some(text) and run_command("db submit", input: text).exit_code == 0
     for command in [
       "cancel x",
+      "call-off 1",
       "teams",
       "schedule 2027-01-14",
       "waiting",
@@ -724,7 +863,8 @@ test "every command agrees that there's a database just if a submit has succeede
     ] {
       ran = run_command("db {command}")
       if is_made {
-        expect ran.exit_code == if command.ends_with(" x") { 1 } else { 0 }
+        expect ran.exit_code
+          == if command.ends_with(" x") or command == "call-off 1" { 1 } else { 0 }
       } else {
         expect ran == complaint(3, "there's no database in db")
       }

@@ -39,7 +39,8 @@ fn status(db: Database, name: Str) -> Text {
       team = db.teams[at]
       seat =
         team.seats.first_where(seat => seat.transaction == name) else panic("a member has a seat")
-      "committed on team {at + 1}, as {seat.role} {booking(team)}"
+      standing = if db.called_off.has(at) { "called off, was" } else { "committed" }
+      "{standing} on team {at + 1}, as {seat.role} {booking(team)}"
     }
     :aborted(culprit, reason) if culprit == name => "aborted: {reason}"
     :aborted(culprit, reason) => "aborted with {culprit}: {reason}"
@@ -78,7 +79,10 @@ fn listed(words: [Text], conjunction: Str) -> Text {
 
 pub fn teams(db: Database) -> Text {
   var text = ""
-  for at, team in db.teams { text.add(team_line(at, team)) }
+  for at, team in db.teams {
+    if not db.called_off.has(at) { text.add(team_line(at, team)) }
+  }
+
   text
 }
 
@@ -86,7 +90,7 @@ pub fn schedule(db: Database, date: Date) -> Text {
   day = Time { day: date.day_number(), minute: 0 }.lasting(24 * 60)
   var playing = List<Size>()
   for at, team in db.teams {
-    if team.period().overlaps(day) { playing.push(at) }
+    if team.period().overlaps(day) and not db.called_off.has(at) { playing.push(at) }
   }
 
   playing.sort_by(at => (db.teams[at].period().start, at))
