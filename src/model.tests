@@ -105,7 +105,7 @@ fn SignUp.script(self) -> Text {
     """
 }
 
-data Game { slot: Int, group: List<SignUp>, table: Text? = none }
+data Game { slot: Int, group: List<SignUp>, table: Text? = none, is_called_off: Bool = false }
 
 fn Game.length(self) -> Int? { @group.filter_map(member => member.length).sorted().last() }
 
@@ -137,12 +137,36 @@ fn Model.arrive(edit self, sign_up: SignUp) {
   }
 
   @waiting.push(sign_up)
-  for group in subsets(@waiting) {
-    is_smallest = has_all_partners(group) and subsets(group).count(has_all_partners) == 1
-    if not is_smallest or not has_roles(group, []) { continue }
-    games = @possible_games(group)
-    if games.first() is some(game) { @play(game) }
+  @play_while_possible()
+}
+
+fn Model.call_off(edit self, at: Int) {
+  @teams[at].is_called_off = true
+  for member in @teams[at].group {
+    @endings[member.name] = @endings[member.name].replace("committed", "called off, was")
   }
+
+  @play_while_possible()
+}
+
+// Of all the groups that could play, the one with the oldest request goes first.
+fn Model.play_while_possible(edit self) {
+  loop {
+    groups = subsets(@waiting).filter(group => {
+      has_all_partners(group)
+        and subsets(group).count(has_all_partners) == 1
+        and has_roles(group, [])
+    })
+
+    games = groups.flat_map(group => @possible_games(group))
+    oldest = @waiting.first_where(it => games.any(game => game.group.has(it))) else return
+    @play(games.filter(game => game.group.has(oldest))[0])
+  }
+}
+
+// The teams that have some of the game's minutes.
+fn Model.rivals_of(self, game: Game) -> List<Game> {
+  @teams.filter(team => not team.is_called_off and team.overlaps(game))
 }
 
 // Every start and table that would do, with the best first.
@@ -152,7 +176,7 @@ fn Model.possible_games(self, group: [SignUp]) -> List<Game> {
     if table_users(group).is_empty() { games.push(Game { slot, group }) }
     for table in common_tables(group) {
       game = Game { slot, group, table }
-      if @teams.all(team => team.table != table or not team.overlaps(game)) { games.push(game) }
+      if @rivals_of(game).all(team => team.table != table) { games.push(game) }
     }
   }
 
@@ -192,7 +216,7 @@ fn Model.end(edit self, group: [SignUp], ending: Str) {
 }
 
 fn Model.is_workable(self, group: [SignUp], slot: Int) -> Bool {
-  busy = @teams.filter(team => team.overlaps(Game { slot, group })).flat_map(team => team.group)
+  busy = @rivals_of(Game { slot, group }).flat_map(team => team.group)
   group.all(member => {
     member.offers.any(offer => offer.has(slot)) and busy.all(other => other.player != member.player)
   })
@@ -316,7 +340,7 @@ fn Model.expect_report(self, text: Str, names: [Text]) {
 // ## The engine beside the model
 
 fn Model.expect_same_as(self, db: Database) {
-  var numbers = copy @numbers, endings = copy @endings, listing = ""
+  var numbers = copy @numbers, endings = copy @endings, lines = List<Text>()
   expect db.teams.size == @teams.size
   for at, game in @teams {
     (team, group) = (db.teams[at], game.group)
@@ -335,24 +359,25 @@ fn Model.expect_same_as(self, db: Database) {
       }
     }
 
-    listing.add("team {at + 1} plays {group[0].game} at {game.when()}: {seats.join(", ")}\n")
+    line = "team {at + 1} plays {group[0].game} at {game.when()}: {seats.join(", ")}\n"
+    lines.push(if game.is_called_off { "" } else { line })
   }
 
-  expect report.teams(db) == listing
-  for day in 0..days.size { @expect_schedule(db, day, listing.lines()) }
+  expect report.teams(db) == lines.join("")
+  for day in 0..days.size { @expect_schedule(db, day, lines) }
   expect db.values == Map.of_pairs(numbers.map((key, number) => (Text(key), "{number}")))
   expect db.entries.size == endings.size + @waiting.size
   for name, ending in endings { expect report.statuses(db, [name]) == "{name}: {ending}\n" }
   @expect_report(report.waiting(db), @waiting.map(sign_up => sign_up.name))
 }
 
-// The lines are those of all the teams.
-fn Model.expect_schedule(self, db: Database, day: Int, lines: [Str]) {
+// There's a line for each team, which is empty if it was called off.
+fn Model.expect_schedule(self, db: Database, day: Int, lines: [Text]) {
   var sheet = ""
   for slot in slots {
     for at, game in @teams {
       is_on_day = slot / hours.size == day or game.last_minute() / 1440 == day
-      if game.slot == slot and is_on_day { sheet.add("{lines[at]}\n") }
+      if game.slot == slot and is_on_day { sheet.add(lines[at]) }
     }
   }
 
@@ -423,10 +448,22 @@ fn Week.cancel(edit self, name: Str) {
   @calls.push(Call { command: "cancel {name}", output: "{name}: canceled\n" })
 }
 
+// Picks any team, even one that has been called off already.
+fn Week.call_off_any(edit self, edit model: Model, edit rng: random.Rng) {
+  if model.teams.is_empty() { return }
+  at = rng.below(model.teams.size)
+  model.call_off(at)
+  @journal.append(@db.call_off(at + 1))
+  model.expect_same_as(@db)
+
+  output = report.statuses(@db, model.teams[at].group.map(member => member.name))
+  @calls.push(Call { command: "call-off {at + 1}", output })
+}
+
 // Random lists of steps seldom make a team, so this draws a long, busy week from a seed.
 pub fn compare_with_model(seed: u64) -> Week {
   var rng = random.new(seed), model = Model {}, week = Week {}
-  for turn in 0..60 {
+  for turn in 0..80 {
     sign_up = random_sign_up(edit rng, "t{turn}")
     earlier =
       model.waiting.first_where(it => it.game == sign_up.game and it.player == sign_up.player)
@@ -453,6 +490,9 @@ pub fn compare_with_model(seed: u64) -> Week {
     }
 
     model.expect_same_as(week.db)
+
+    // These wait until the week is full, or tables would too seldom be short.
+    if turn >= 60 and rng.below(4) == 0 { week.call_off_any(edit model, edit rng) }
   }
 
   var replayed = Database()
@@ -516,4 +556,51 @@ test "many pairs who compete for the tables get what the model gives them" (seed
       model.end([unlucky], "canceled")
     }
   }
+}
+
+// Five pairs want two tables for one day, so some of them wait. Returns the events that each
+// call-off led to.
+fn compare_call_offs(seed: u64) -> List<List<Event>> {
+  var rng = random.new(seed), model = Model {}, week = Week {}, sign_ups = List<SignUp>()
+  for pair in 0..5 {
+    (one, other) = (rng.below(3), 3 + rng.below(6))
+    for (player, partner) in [("p{one}", "p{other}"), ("p{other}", "p{one}")] {
+      sign_ups.push(SignUp {
+        ..random_sign_up(edit rng, "{player}-{pair}"),
+        before: [],
+        game: "game{pair}",
+        player,
+        partners: [partner],
+        offers: [Offer { first: 0, last: 0, at: [0, 1] }],
+        roles: [player],
+        tables: some_of(edit rng, [Text("big"), "small"], 2),
+      })
+    }
+  }
+
+  rng.shuffle(edit sign_ups)
+  for sign_up in sign_ups {
+    model.arrive(sign_up)
+    _ = week.submit(sign_up.script())
+  }
+
+  var led_to = List<List<Event>>()
+  for _ in 0..8 {
+    event_count = week.journal.size
+    week.call_off_any(edit model, edit rng)
+    led_to.push(week.journal[event_count..])
+  }
+
+  led_to
+}
+
+test "groups that wait for called-off teams get what the model gives them" (seed: u64) {
+  _ = compare_call_offs(seed)
+}
+
+test "those runs reach call-offs that are repeated, or that several groups were waiting for" {
+  runs = List.filled_by(30, seed => compare_call_offs(u64(seed))).join([])
+  expect runs.any(events => events.is_empty())
+  expect runs.any(events => events[..] is [:called_off(_), :committed(_), :committed(_), ..])
+  expect runs.any(events => events[..] is [:called_off(_), :aborted(_), :committed(_), ..])
 }
