@@ -730,6 +730,78 @@ test "a whole number from 1 up is looked for, however large, and nothing else is
   })
 }
 
+test "a team that the first release wrote can be called off" with scenarios {
+  with_machine(() => {
+    for (name, contents) in golden { scenarios.write_file("db/{name}", contents) }
+    before = output_of("values")
+    expect output_of("call-off 1") == """
+      ann-raid: called off, was on team 1, as healer at 2027-01-13T20:30
+      bob-raid: called off, was on team 1, as tank at 2027-01-13T20:30
+
+      """
+    expect output_of("values") == before
+    _ = submit_script(pair("go", ("ann", "bob"), ("black", "white"), "20:30"))
+    expect output_of("teams") == "team 2 plays go at 2027-01-13T20:30: ann as black, bob as white\n"
+  })
+}
+
+const golden_tables = embed "golden_tables/"
+
+// In a database from before `call-off`, Fay and Gus are waiting for team 1's table.
+fn with_table_wanted(scene: fn()) {
+  with_machine(() => {
+    for (name, contents) in golden_tables { scenarios.write_file("db/{name}", contents) }
+    scene()
+  })
+}
+
+test "a table that an earlier release booked goes to a group that it kept waiting" with scenarios {
+  with_table_wanted(() => {
+    expect output_of("call-off 1") == raid_called_off
+    expect output_of("teams")
+      == "team 2 plays go at 2027-01-13T20:00 on big: fay as black, gus as white\n"
+  })
+}
+
+test "whatever fails, a team is called off and its table passed on, or neither" with scenarios {
+  with_table_wanted(() => check_all_or_nothing("db call-off 1", reads: whole_state))
+}
+
+test "a call-off beside another command acts as if one ran after the other" with scenarios {
+  (other, input) = each(
+    ("db call-off 1", ""),
+    ("db call-off 2", ""),
+    ("db cancel fay-go", ""),
+    ("db status", ""),
+    ("db submit", pair("snap", ("ann", "cy"), ("left", "right"), "19:00 23:00", "using big")),
+  )
+
+  with_table_wanted(() => if each(true, false) {
+    check_concurrent("db call-off 1", other, reads: whole_state, second_input: input)
+  } else {
+    check_concurrent(other, "db call-off 1", reads: whole_state, first_input: input)
+  })
+}
+
+test "a team that was seen to be called off isn't brought back by a power cut" with scenarios {
+  (question, operation) = (each("status", "call-off 1"), each(1..=45))
+  with_table_wanted(() => {
+    (_, killed) = sim.pause_at_file_operation(
+      operation,
+      1m,
+      () => run_command("db call-off 1"),
+      writer => sim.kill(writer),
+    )
+
+    if operation == 45 { expect killed is none }  // So no operation was left out.
+
+    answer = output_of(question)
+    scenarios.power_loss()
+    expect output_of(if question == "status" { "status" } else { "status ann-raid bob-raid" })
+      == answer
+  })
+}
+
 // ## A folder that's replaced while it's in use
 
 test "a database that's moved into place during a submit isn't written over" with scenarios {

@@ -30,3 +30,7 @@ rings quest 5000 5 1 | "$PROGRAM" db submit > /dev/null
 "$PROGRAM" db teams > teams
 grep -q '^team 20000 plays raid19999 at 2027-02-19T21:00: raid199-0 as role0, ' teams
 grep -q '^team 20001 plays siege0 at 2027-01-01T19:00: .* siege0-499 as role499$' teams
+
+# The largest team is called off beside all those who are waiting.
+[ "$("$PROGRAM" db call-off 20001 | grep -c ': called off, was on team 20001, ')" -eq 500 ]
+[ "$("$PROGRAM" db teams | wc -l)" -eq 20000 ]

@@ -1,0 +1,1 @@
+‚‡«üúˆ¼|c+«~%¦
