@@ -45,27 +45,40 @@ pub type Database {
   // A transaction with a request only ever commits on a team, where it has a seat.
   claim every name, entry in @entries { @bears_out(name, entry.status) }
 
-  // No player and no table has two teams in the same minute.
+  claim every at in @called_off { at < @teams.size }
+
+  // No player and no table has two teams in the same minute, but for those that were called off.
   claim every later in 0..@teams.size {
-    every earlier in 0..later { not clash(@teams[earlier], @teams[later]) }
+    every earlier in 0..later {
+      @called_off.has(earlier)
+        or @called_off.has(later)
+        or not clash(@teams[earlier], @teams[later])
+    }
   }
 
-  // The bookings leave out no team, and have nothing else.
+  // The bookings leave out no team that's still on, and have nothing else.
   claim every player: Text {
     every minute: Int {
-      matching.is_booked(@bookings.players, player, minute) == plays_in(@teams, player, minute)
+      matching.is_booked(@bookings.players, player, minute)
+        == plays_in(@teams, @called_off, player, minute)
     }
   }
 
   claim every table: Text {
     every minute: Int {
-      matching.is_booked(@bookings.tables, table, minute) == is_held(@teams, table, minute)
+      matching.is_booked(@bookings.tables, table, minute)
+        == is_held(@teams, @called_off, table, minute)
     }
   }
 
   // No team is ever changed or dropped, and a transaction that has ended stays as it ended.
   claim every method {
     (old @teams).is_prefix_of(@teams) and keeps_endings(old @entries, @entries)
+  }
+
+  // A team that's called off never comes back.
+  claim every method {
+    every at in old @called_off { @called_off.has(at) }
   }
 
 pub type Refusal =
@@ -96,6 +109,8 @@ pub fn Database.submit(edit self, transaction: Transaction) -> List<Event> {
   claim fails == clashes(old @entries, transaction)
   claim if fails { identical(self, old self) }
 
+  claim identical(@called_off, old @called_off)
+
   // Replaying what's saved gives this very state, and none of it is refused.
   claim if succeeds { identical(replayed(old self, result), self) }
 
@@ -106,7 +121,7 @@ pub fn Database.submit(edit self, transaction: Transaction) -> List<Event> {
 
   // A new team takes no more than was asked for, and no earlier start would do.
   claim every at in (old @teams).size..@teams.size {
-    is_earliest(@entries, @teams[..at], @teams[at])
+    is_earliest(@entries, @teams[..at], @called_off, @teams[at])
   }
 
   // Nobody is left waiting who could play, with any partners, at any time, on any table and in any
@@ -143,6 +158,7 @@ pub fn Database.submit(edit self, transaction: Transaction) -> List<Event> {
 // Withdraws a waiting transaction. Its partners go on waiting.
 pub fn Database.cancel(edit self, name: Str) -> List<Event> {
   claim identical(@values, old @values) and @teams == old @teams
+  claim identical(@called_off, old @called_off)
   claim if succeeds { identical(replayed(old self, result), self) }
   claim if fails { identical(self, old self) }
   claim if (old self).is_settled() { @is_settled() }
@@ -167,16 +183,56 @@ pub fn Database.cancel(edit self, name: Str) -> List<Event> {
 // Frees a team's players and table for good, and matches the groups that were waiting for them.
 // Teams are numbered from 1. Returns the events that it applied, which have to be saved together.
 pub fn Database.call_off(edit self, number: Int) -> List<Event> {
+  claim succeeds == (1 <= number <= (old @teams).size)
+  claim if fails { identical(self, old self) }
+
+  // That team is called off, and no other.
+  claim if succeeds {
+    every at: Size {
+      @called_off.has(at) == (at == number - 1 or (old @called_off).has(at))
+    }
+  }
+
+  // The second time, nothing happens.
+  claim if succeeds {
+    if (old @called_off).has(number - 1) {
+      result.is_empty() and identical(self, old self)
+    } else {
+      result.first() == :called_off(number - 1)
+    }
+  }
+
+  // All else that happens is that groups which can now play run their steps, one after another.
+  claim if succeeds { identical(replayed(old self, result), self) }
+  claim if succeeds { are_matches_after_first(old self, result) }
+
+  // Nobody is left waiting who could play in the minutes that were freed.
+  claim if (old self).is_settled() { @is_settled() }
+
   if not (1 <= number <= @teams.size) { fail Refusal.unknown_team("{number}") }
   if @called_off.has(number - 1) { return [] }
 
   var applied: List<Event> = [:called_off(number - 1)]
   @apply(applied[0])
+  prove identical(after_replay(old self, applied[0]), self)
+  spec freed = self
 
   // One pass will do, since a group that ends frees nothing and completes no other.
-  for name in @waiting_names() {
+  names = @waiting_names()
+  proof every_team_is_of_the_waiting(self, names)
+  for at, name in names {
+    invariant @is_settled_without(names[at..])
+    invariant applied.first() == :called_off(number - 1)
+    invariant identical(replayed(old self, applied), self)
+    invariant are_matches_after_first(old self, applied)
+    invariant identical(@called_off, freed.called_off)
+    invariant (old @teams).is_prefix_of(@teams) and keeps_endings(old @entries, @entries)
+
+    spec before = self
     outcome = @match_again(name) else continue
     @apply(outcome)
+    prove identical(after_replay(before, outcome), self)
+    proof ending_adds_no_team(before, self, outcome)
     applied.push(outcome)
   }
 
@@ -185,12 +241,20 @@ pub fn Database.call_off(edit self, number: Int) -> List<Event> {
 
 // Oldest first.
 pub fn Database.waiting_names(self) -> List<Text> {
+  claim every name: Text { result.has(name) == is_waiting(@entries, name) }
+
   @entries.keys().filter(name => @entry(name).status is :waiting)
 }
 
 // Unlike `settle`, this runs no steps unless the group can play. A request that's still waiting
 // mustn't abort because the values have changed since it arrived.
 fn Database.match_again(self, name: Str) -> Event? {
+  claim if result is some(event) {
+    @allows(event) and @is_match(event) and group_in(event).has(name)
+  }
+
+  claim if result is none { @can_do_without(name) }
+
   if @entry(name).status is not :waiting { return none }
   :ready(team) = @match_for(@request(name)) else return none
   @run_team(team)
@@ -204,13 +268,13 @@ fn Database.settle(self, name: Str) -> Event? {
   claim if result is some(event) { @allows(event) }
   claim if Draft.run failed _ { result is some(:aborted(_)) }
   claim if result is some(event) { @is_outcome_of(name, event) }
-  claim if result is none and @is_settled_without(name) { @is_settled() }
+  claim if result is none and @is_settled_without([name]) { @is_settled() }
   claim if result is none {
     request_of(@entries, name) is not none and all_pass(@values, @entries[name].transaction.steps)
   }
 
   claim if result is some(:committed(commit)) and commit.team is some(team) {
-    is_earliest(@entries, @teams, team)
+    is_earliest(@entries, @teams, @called_off, team)
   }
 
   // The steps before a request are tried now, so that nobody waits for a transaction that already
@@ -226,13 +290,15 @@ fn Database.settle(self, name: Str) -> Event? {
 // The request has to be waiting.
 pub fn Database.match_for(self, asker: Request) -> Match {
   claim if result is :ready(team) {
-    can_end(@entries, members(team)) and @has_room_for(team) and is_earliest(@entries, @teams, team)
+    can_end(@entries, members(team))
+      and @has_room_for(team)
+      and is_earliest(@entries, @teams, @called_off, team)
   }
 
   claim if @waiting.get((asker.game, asker.player)) is some(name) {
     match result {
       :ready(team) => members(team).has(name)
-      :unmet(_) => not @is_settled_without(name) or @is_settled()
+      :unmet(_) => @can_do_without(name)
     }
   }
 
@@ -332,6 +398,7 @@ fn Database.run_team(self, team: Team) -> Event {
 // a rule.
 pub fn Database.replay(edit self, take event: Event) -> Bool {
   claim result == (old self).allows(event)
+  claim if result { @has_recorded(event, old self) }
 
   if not @admits(event) { return false }
   @apply(event)
@@ -392,10 +459,7 @@ fn Database.apply(edit self, take event: Event) {
       steps.apply(edit @values, commit.writes)
     }
     :aborted(abort) => @finish_all(abort.group, :aborted(abort.culprit, abort.reason))
-    :called_off(at) => {
-      matching.release(edit @bookings, @teams[at])
-      _ = @called_off.add(at)
-    }
+    :called_off(at) => @release_team(at)
   }
 }
 
@@ -405,6 +469,13 @@ fn Database.add_team(edit self, team: Team) -> Status {
   matching.book(edit @bookings, team)
   @teams.push(team)
   :on_team(@teams.size - 1)
+}
+
+fn Database.release_team(edit self, at: Size) {
+  proved require at < @teams.size and not @called_off.has(at)
+
+  matching.release(edit @bookings, @teams[at])
+  _ = @called_off.add(at)
 }
 
 fn Database.finish_all(edit self, group: [Text], status: Status) {

@@ -24,21 +24,40 @@ spec fn Database.has_recorded(self, event: Event, before: Database) -> Bool {
     :arrived(_) | :canceled(_) | :aborted(_) | :called_off(_) => identical(@values, before.values)
   }
 
-  has_right_values and @teams == before.teams + teams_in(event) and match event {
-    :arrived(transaction) => has_arrived(before.entries, @entries, transaction)
-    :canceled(name) => have_ended(before.entries, @entries, [name], :canceled)
-    :committed(commit) => {
-      status: Status = if commit.team is none { :committed } else { :on_team(before.teams.size) }
-      have_ended(before.entries, @entries, commit.group, status)
+  has_right_call_offs = if event is :called_off(at) {
+    every other: Size {
+      @called_off.has(other) == (other == at or before.called_off.has(other))
     }
-    :aborted(abort) =>
-      have_ended(before.entries, @entries, abort.group, :aborted(abort.culprit, abort.reason))
-    :called_off(_) => identical(@entries, before.entries)
+  } else {
+    identical(@called_off, before.called_off)
   }
+
+  has_right_values
+    and has_right_call_offs
+    and @teams == before.teams + teams_in(event)
+    and match event {
+      :arrived(transaction) => has_arrived(before.entries, @entries, transaction)
+      :canceled(name) => have_ended(before.entries, @entries, [name], :canceled)
+      :committed(commit) => {
+        status: Status = if commit.team is none { :committed } else { :on_team(before.teams.size) }
+        have_ended(before.entries, @entries, commit.group, status)
+      }
+      :aborted(abort) =>
+        have_ended(before.entries, @entries, abort.group, :aborted(abort.culprit, abort.reason))
+      :called_off(_) => identical(@entries, before.entries)
+    }
 }
 
 spec fn teams_in(event: Event) -> [Team] {
   if event is :committed(commit) and commit.team is some(team) { [team] } else { [] }
+}
+
+spec fn group_in(event: Event) -> [Text] {
+  match event {
+    :committed(commit) => commit.group
+    :aborted(abort) => abort.group
+    :arrived(_) | :canceled(_) | :called_off(_) => []
+  }
 }
 
 spec fn has_arrived(before: Entries, after: Entries, transaction: Transaction) -> Bool {
@@ -128,26 +147,37 @@ spec fn clash(one: Team, other: Team) -> Bool {
       or any seat in other.seats { one.has_player(seat.player) })
 }
 
-spec fn plays_in(teams: [Team], player: Str, minute: Int) -> Bool {
-  any team in teams { team.period().has(minute) and team.has_player(player) }
+spec fn plays_in(teams: [Team], called_off: Set<Size>, player: Str, minute: Int) -> Bool {
+  any at, team in teams {
+    not called_off.has(at) and team.period().has(minute) and team.has_player(player)
+  }
 }
 
-spec fn is_held(teams: [Team], table: Text, minute: Int) -> Bool {
-  any team in teams { team.period().has(minute) and team.table == table }
+spec fn is_held(teams: [Team], called_off: Set<Size>, table: Text, minute: Int) -> Bool {
+  any at, team in teams {
+    not called_off.has(at) and team.period().has(minute) and team.table == table
+  }
 }
 
 // Says that the team could have had this start and table instead, beside the older teams.
-spec fn would_do(entries: Entries, older: [Team], team: Team, start: Time, table: Text?) -> Bool {
+spec fn would_do(
+  entries: Entries,
+  older: [Team],
+  called_off: Set<Size>,
+  team: Team,
+  start: Time,
+  table: Text?,
+) -> Bool {
   period = start.lasting(team.minutes())
   (every minute: Int {
-    not (period.has(minute) and table is some(name) and is_held(older, name, minute))
+    not (period.has(minute) and table is some(name) and is_held(older, called_off, name, minute))
   })
     and every seat in team.seats {
       request_of(entries, seat.transaction) is some(request)
         and matching.offers(request, start)
         and matching.accepts(request, table)
         and every minute: Int {
-          not (period.has(minute) and plays_in(older, seat.player, minute))
+          not (period.has(minute) and plays_in(older, called_off, seat.player, minute))
         }
     }
 }
@@ -165,10 +195,10 @@ spec fn takes_no_more(entries: Entries, team: Team) -> Bool {
 
 // Says that no earlier start would do, on any table or on none. A team that took more than it was
 // asked to could meet that and still be late.
-spec fn is_earliest(entries: Entries, older: [Team], team: Team) -> Bool {
+spec fn is_earliest(entries: Entries, older: [Team], called_off: Set<Size>, team: Team) -> Bool {
   takes_no_more(entries, team) and every other: Time {
     every table: Text? {
-      not (other.is_before(team.time) and would_do(entries, older, team, other, table))
+      not (other.is_before(team.time) and would_do(entries, older, called_off, team, other, table))
     }
   }
 }
@@ -184,8 +214,26 @@ spec fn Database.is_settled(self) -> Bool {
   every team: Team { not @could_play(team) }
 }
 
-spec fn Database.is_settled_without(self, name: Str) -> Bool {
-  every team: Team { not @could_play(team) or members(team).has(name) }
+// Says that no team could play unless it had one of these transactions.
+spec fn Database.is_settled_without(self, names: [Text]) -> Bool {
+  every team: Team {
+    not @could_play(team) or any name in names { members(team).has(name) }
+  }
+}
+
+// Says that if a team could play with this transaction, some of its members could play without it.
+spec fn Database.can_do_without(self, name: Str) -> Bool {
+  every team: Team {
+    not (@could_play(team) and members(team).has(name)) or @has_part_without(team, name)
+  }
+}
+
+spec fn Database.has_part_without(self, team: Team, name: Str) -> Bool {
+  any part: Team {
+    @could_play(part)
+      and not members(part).has(name)
+      and every member in members(part) { members(team).has(member) }
+  }
 }
 
 // Says that the status is true of the transaction, as far as the teams show.
@@ -232,10 +280,28 @@ spec fn Database.is_outcome_of(self, name: Str, event: Event) -> Bool {
   @is_run_of([name], entry.transaction.steps, event) or any team: Team {
     event is :aborted(_)
       and @has_room_for(team)
-      and is_earliest(@entries, @teams, team)
+      and is_earliest(@entries, @teams, @called_off, team)
       and members(team).has(name)
       and @is_run_of(members(team), steps_of(@entries, team.seats, team), event)
   }
+}
+
+// Says that the event is what comes of running a group's steps at the earliest start that it has.
+spec fn Database.is_match(self, event: Event) -> Bool {
+  any team: Team {
+    @has_room_for(team)
+      and is_earliest(@entries, @teams, @called_off, team)
+      and @is_run_of(members(team), steps_of(@entries, team.seats, team), event)
+      and (event is :aborted(_) or teams_in(event) == [team])
+  }
+}
+
+spec fn are_matches_after_first(start: Database, saved: [Event]) -> Bool {
+  if saved.size <= 1 { return true }
+  earlier = saved[..saved.size - 1]
+  are_matches_after_first(start, earlier)
+    and replayed(start, earlier) is some(db)
+    and db.is_match(saved[saved.size - 1])
 }
 
 // Says that a newcomer's status accounts for all that has changed since before it arrived.
@@ -257,8 +323,8 @@ spec fn Database.accounts_for(self, name: Str, before: Database) -> Bool {
     :aborted(_, _) => wrote_nothing
       and ((is_alone and not all_pass(before.values, own)) or any team: Team {
         is_fair(@entries, team)
-          and (every other in @teams { not clash(other, team) })
-          and is_earliest(@entries, @teams, team)
+          and (every at, other in @teams { @called_off.has(at) or not clash(other, team) })
+          and is_earliest(@entries, @teams, @called_off, team)
           and members(team).has(name)
           and @moved_together(before, members(team), entry.status)
           and not all_pass(before.values, steps_of(@entries, team.seats, team))

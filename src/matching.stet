@@ -191,7 +191,16 @@ pub fn release(edit bookings: Bookings, team: Team) {
   }
 
   if team.table is some(table) { release_one(edit bookings.tables, table, team.period()) }
-  for seat in team.seats {
+  for at, seat in team.seats {
+    invariant every player: Text {
+      every minute: Int {
+        is_booked(bookings.players, player, minute)
+          == (is_booked((old bookings).players, player, minute)
+            and not (team.period().has(minute)
+              and any done in team.seats[..at] { done.player == player }))
+      }
+    }
+
     release_one(edit bookings.players, seat.player, team.period())
   }
 }

@@ -25,30 +25,36 @@ proof fn outcome_is_accounted_for(
 
   prove every team: Team {
     if arrived.has_room_for(team) {
-      every other in arrived.teams { not clash(other, team) }
+      every at, other in arrived.teams { arrived.called_off.has(at) or not clash(other, team) }
     }
   } by {
     room_means_no_clash(arrived, team)
   }
 
   prove every team: Team {
-    if is_earliest(arrived.entries, arrived.teams, team) {
-      is_earliest(after.entries, arrived.teams, team)
+    if is_earliest(arrived.entries, arrived.teams, arrived.called_off, team) {
+      is_earliest(after.entries, arrived.teams, arrived.called_off, team)
     }
   } by {
-    still_earliest(arrived.entries, after.entries, arrived.teams, team)
+    still_earliest(arrived.entries, after.entries, arrived.teams, arrived.called_off, team)
   }
 }
 
 proof fn room_means_no_clash(db: Database, team: Team) {
   require db.has_room_for(team)
-  claim every other in db.teams { not clash(other, team) }
+  claim every at, other in db.teams { db.called_off.has(at) or not clash(other, team) }
 }
 
-proof fn still_earliest(before: Entries, after: Entries, older: [Team], team: Team) {
+proof fn still_earliest(
+  before: Entries,
+  after: Entries,
+  older: [Team],
+  called_off: Set<Size>,
+  team: Team,
+) {
   require every name: Text { request_of(before, name) == request_of(after, name) }
-  require is_earliest(before, older, team)
-  claim is_earliest(after, older, team)
+  require is_earliest(before, older, called_off, team)
+  claim is_earliest(after, older, called_off, team)
 }
 
 proof fn team_reads_the_same(before: Entries, after: Entries, team: Team) {
@@ -64,9 +70,12 @@ proof fn team_reads_the_same(before: Entries, after: Entries, team: Team) {
 proof fn time_stays_earliest(before: Database, after: Database, event: Event) {
   require after.has_recorded(event, before)
   require keeps_endings(before.entries, after.entries)
-  require every team in teams_in(event) { is_earliest(before.entries, before.teams, team) }
+  require every team in teams_in(event) {
+    is_earliest(before.entries, before.teams, before.called_off, team)
+  }
+
   claim every at in before.teams.size..after.teams.size {
-    is_earliest(after.entries, after.teams[..at], after.teams[at])
+    is_earliest(after.entries, after.teams[..at], after.called_off, after.teams[at])
   }
 }
 
@@ -141,13 +150,22 @@ proof fn arrival_adds_only_its_own_teams(
   transaction: Transaction,
 ) {
   require after.has_recorded(:arrived(transaction), before)
-  claim if before.is_settled() { after.is_settled_without(transaction.name) }
+  claim if before.is_settled() { after.is_settled_without([transaction.name]) }
 }
 
 proof fn ending_adds_no_team(before: Database, after: Database, event: Event) {
-  require after.has_recorded(event, before) and event is not :arrived(_)
+  require after.has_recorded(event, before) and event is not :arrived(_) | :called_off(_)
   claim every team: Team {
     if after.could_play(team) { before.could_play(team) }
+  }
+}
+
+proof fn every_team_is_of_the_waiting(db: Database, names: [Text]) {
+  require every name: Text { names.has(name) == is_waiting(db.entries, name) }
+  claim db.is_settled_without(names)
+
+  prove every team: Team {
+    if db.could_play(team) { names.has(members(team)[0]) }
   }
 }
 
@@ -164,17 +182,15 @@ proof fn unmet_rules_out_every_team(
     conditions.size > 0 and matching.is_true_of(conditions[0], group, asker.player, db.bookings)
   }
 
-  claim if found is :unmet(_)
-      and db.waiting.get((asker.game, asker.player)) is some(name)
-      and db.is_settled_without(name) {
-    db.is_settled()
+  claim if found is :unmet(_) and db.waiting.get((asker.game, asker.player)) is some(name) {
+    db.can_do_without(name)
   }
 
-  if found is :unmet(conditions)
-      and db.waiting.get((asker.game, asker.player)) is some(name)
-      and db.is_settled_without(name) {
-    prove every team: Team { not db.could_play(team) } by {
-      if db.could_play(team) { rules_out(db, asker, names, group, conditions[0], team) }
+  if found is :unmet(conditions) and db.waiting.get((asker.game, asker.player)) is some(name) {
+    prove every team: Team {
+      if db.could_play(team) and members(team).has(name) { db.has_part_without(team, name) }
+    } by {
+      rules_out(db, asker, name, names, group, conditions[0], team)
     }
   }
 }
@@ -184,11 +200,12 @@ spec fn is_group_of(entries: Entries, names: [Text], group: [Member]) -> Bool {
     and every at, member in group { request_of(entries, names[at]) == member.request }
 }
 
-// A team that could play has the asker, and so the whole group, and then the condition can't be
-// true. If some of them don't ask for the asker, those could have played before the asker came.
+// A team that could play with the asker has the whole group, and then the condition can't be true,
+// unless it's that some of them don't ask for the asker. Those could play by themselves.
 proof fn rules_out(
   db: Database,
   asker: Request,
+  name: Text,
   names: [Text],
   group: [Member],
   condition: Unmet,
@@ -197,27 +214,28 @@ proof fn rules_out(
   require can_end(db.entries, names) and db.is_circle_of(asker, names)
   require is_group_of(db.entries, names, group)
   require matching.is_true_of(condition, group, asker.player, db.bookings)
-  require db.waiting.get((asker.game, asker.player)) is some(name) and db.is_settled_without(name)
-  claim not db.could_play(team)
+  require db.waiting.get((asker.game, asker.player)) == name
+  require db.could_play(team) and members(team).has(name)
+  claim db.has_part_without(team, name)
 
-  if db.could_play(team) {
-    prove db.could_play_with(asker, team)
-    prove every member in group {
-      any seat in team.seats { matching.meets(team, seat, member.request) }
+  prove db.could_play_with(asker, team)
+  prove every member in group {
+    any seat in team.seats { matching.meets(team, seat, member.request) }
+  }
+
+  match condition {
+    :absent(players) => prove not matching.is_absent(group, players[0])
+    :uninvited(players) => {
+      rest = Team { ..team, seats: team.seats.filter(seat => players.has(seat.player)) }
+      closed_part_could_play(db, team, players, rest)
+      prove not members(rest).has(name)
+      prove every member in members(rest) { members(team).has(member) }
     }
-
-    match condition {
-      :absent(players) => prove not matching.is_absent(group, players[0])
-      :uninvited(players) => {
-        rest = Team { ..team, seats: team.seats.filter(seat => players.has(seat.player)) }
-        closed_part_could_play(db, team, players, rest)
-      }
-      :no_shared_time(_) => prove matching.suits_all(group, db.bookings, team.time, team.minutes())
-      :too_few_roles(players, offered) => too_few_roles_seat_nobody(team, players, offered)
-      :no_shared_table(_) | :no_free_table(_) => {
-        prove matching.all_accept(group, team.table)
-        prove matching.suits_all(group, db.bookings, team.time, team.minutes())
-      }
+    :no_shared_time(_) => prove matching.suits_all(group, db.bookings, team.time, team.minutes())
+    :too_few_roles(players, offered) => too_few_roles_seat_nobody(team, players, offered)
+    :no_shared_table(_) | :no_free_table(_) => {
+      prove matching.all_accept(group, team.table)
+      prove matching.suits_all(group, db.bookings, team.time, team.minutes())
     }
   }
 }
