@@ -64,17 +64,24 @@ plays/ann/2027-01-13T20:00 = healer
 |-|-|
 | `submit [SCRIPT]` | Runs a script, from a file or standard input. It makes the database if needed. |
 | `cancel NAME` | Withdraws a waiting transaction. Its partners go on waiting. |
-| `teams` | Lists the teams that have formed. |
+| `call-off NUMBER` | Calls off a whole team for good, and prints its members' statuses. |
+| `teams` | Lists the teams that have formed, and haven't been called off. |
 | `schedule DAY` | Lists those that play in any minute of a date, by start and then by number. |
 | `waiting` | Lists the waiting transactions, each with its unmet conditions. |
 | `status [NAME...]` | Says how transactions stand, and why they aborted. |
 | `get KEY`, `values [PREFIX]` | Print committed values. |
 
+Calling off a team frees its players and its table, and its members then read `called off, was on
+team 1, …`. What their steps wrote isn't undone, and no team's number changes or is used again. Groups
+that were waiting for those minutes are matched at once, beginning with the one that has the oldest
+request. `call-off` doesn't print them, so look at `teams` or `status` afterwards.
+
 Commands may run at the same time. Each is saved whole or not at all, before it prints anything. If
-one is interrupted, run it again: a transaction that has already arrived is only reported.
+one is interrupted, run it again: a transaction that has already arrived is only reported, and so is
+a team that has already been called off.
 
 The exit code is 0 if the command was carried out, even if a transaction aborted. It's 1 for a
-refused script or cancel, or an unknown name or key, 2 for a wrong command line, and 3 if a file
+refused script or cancel, or an unknown name, key or team, 2 for a wrong command line, and 3 if a file
 can't be read or written, or the database is missing or damaged.
 
 ## Scripts
@@ -110,15 +117,18 @@ Every command reads the whole history into memory, which takes about 0.2 s for 1
 Groups are meant to be small. Reporting on a waiting group takes up to 1 s for 200 members, and 20 s
 for 500, if each offers as many roles. With twenty tables booked hourly for a year (87,600 teams), a
 sign-up takes about 0.5 s. Its search grows with the starts offered times the tables named, and takes
-about 3 s for a pair who offer every minute of that year and find none free.
+about 3 s for a pair who offer every minute of that year and find none free. A call-off looks
+at every waiting group, so it takes as long as `waiting` does, and other writers wait for it. That's
+about 1 s beside that year's bookings and 2,000 waiting pairs.
 
 ## What's proved, and what's tested
 
 ### Proved
 
 The proofs are about the engine in memory, for transactions as it has read them. They cover the
-calls that return, so they don't rule out a panic. The claims are on `Database` and its `submit` and
-`cancel`, in src/database.stet, and src/database_rules.stet defines their terms.
+calls that return, so they don't rule out a panic. The claims are on `Database` and its `submit`,
+`cancel` and `call_off`, in src/database.stet, and src/database_rules.stet defines their terms. In all
+of them, a team that's called off holds no player and no table.
 
 Of every team that the engine holds, whether it has just formed or was replayed from the journal:
 
@@ -128,7 +138,10 @@ Of every team that the engine holds, whether it has just formed or was replayed 
   who named any.
 - No player and no table has two teams in the same minute.
 - A transaction with a request only commits on a team.
-- A team is never changed or dropped, and a transaction that has ended stays as it ended.
+- A team keeps its number, members, time and table, and one that's called off stays so. Apart from
+  that, a transaction that has ended stays as it ended.
+- The minutes in which a player or a table counts as busy are just those of its teams that are still
+  on. So a call-off frees all that its team held, and nothing else.
 
 Of each transaction that's submitted or canceled:
 
@@ -137,7 +150,7 @@ Of each transaction that's submitted or canceled:
   or they needed a table and none that they shared was free for all of it.
 - Nobody is left waiting who could play: no set of waiting requests has all its partners, a role
   each and a start in common from which they, and a table if they need one, are free for long
-  enough. That's true of an empty database, and each submit and cancel keeps it so.
+  enough. That's true of an empty database, and each submit, cancel and call-off keeps it so.
 - If it commits, every step of every member has passed, and the values are just what those steps
   leave when they run in order, with `set`, `add`, `delete` and `check` as described above.
 - It only aborts if a step of its own fails, or one of its group's does at their earliest start.
@@ -148,6 +161,16 @@ Of each transaction that's submitted or canceled:
   only other refusal of a submit is for a player who's already waiting for that game.
 - The events that are handed over to be saved replay to the very same state, and each one's bytes
   read back as that event.
+
+Of each call-off:
+
+- It's refused just if no team has had that number, and then nothing changes. Nor does anything if the
+  team was already called off.
+- It calls off that team and no other, and no submit or cancel calls off any. It's the team that's
+  marked and not each member, so there's no way to call off just some of them.
+- All else that happens is that waiting groups run their steps, one after another, each at its earliest
+  start. Each commits whole if all its steps pass, and otherwise aborts whole. No other value changes.
+- Its events also replay to the very same state.
 
 Each unmet condition that's found for a group is true of it: a partner is absent, some members name
 only each other, no time suits them all, some members outnumber the roles that they offer, the members
@@ -163,17 +186,20 @@ than was asked for, that the writes were right, or that nobody was left waiting 
 ### Only tested
 
 - That those events all reach the journal, and that kills, power cuts, a failing disk and
-  simultaneous commands lose nothing that was reported, and never leave part of a group. These are
-  simulated, as is a folder that's replaced during a command. test/kills.sh kills the real program.
+  simultaneous commands lose nothing that was reported, and never leave part of a group or of a
+  call-off. These are simulated, as is a folder that's replaced during a command. test/kills.sh kills
+  the real program's submits.
 - That no outsider joins a group, that members run and pick roles oldest first, that the oldest
-  member with tables gets their favorite, that `$time`, `$role` and `$table` are filled in, and which
-  member and reason an abort names.
-- The text of the reports: who is listed, which teams are on a day's schedule, that no unmet
-  condition is left out or out of order, and that teams, times, tables and roles are printed as
-  they're kept.
-- Reading scripts and dates, and reading a database that the first release wrote.
+  member with tables gets their favorite, that `$time`, `$role` and `$table` are filled in, which
+  member and reason an abort names, and which waiting group goes first after a call-off.
+- The text of the reports: who is listed, which teams are in `teams` and on a day's schedule, who is
+  said to be called off, that no unmet condition is left out or out of order, and that teams, times,
+  tables and roles are printed as they're kept.
+- Reading scripts, dates and teams' numbers, and reading databases that earlier releases wrote.
+- That `cancel` refuses a member of a team, even one that's called off.
 - That a team with no length plays for just one minute.
 - That long lists of dates and times are matched quickly, even beside a year of bookings.
 
-For the second and third of those, random weeks of sign-ups are compared with a model that tries
-every subset of the requests (src/model.tests). Some of the weeks are also run through the commands.
+For the second and third of those, random weeks of sign-ups and call-offs are compared with a model
+that tries every subset of the requests (src/model.tests). Some of the weeks are also run through the
+commands.
