@@ -126,11 +126,17 @@ about 1 s beside that year's bookings and 2,000 waiting pairs.
 ### Proved
 
 The proofs are about the engine in memory, for transactions as it has read them. They cover the
-calls that return, so they don't rule out a panic. The claims are on `Database` and its `submit`,
-`cancel` and `call_off`, in src/database.stet, and src/database_rules.stet defines their terms. In all
-of them, a team that's called off holds no player and no table.
+calls that return, so they don't rule out a panic. Most of the claims are on `Database` and its
+`submit`, `cancel` and `call_off`, in src/database.stet, and src/database_rules.stet defines their
+terms. Three things go for all the rules below:
 
-Of every team that the engine holds, whether it has just formed or was replayed from the journal:
+- A team that's called off holds no player and no table.
+- Each step after a request is first rewritten, to fill in any `$time`, `$role` and `$table`. The
+  proofs are about the rewritten steps. That they still say what the script said is only tested.
+- A group has every partner that its members named. That it has no outsider, who could delay or abort
+  it, is only tested.
+
+Of every team, whether it has just formed or was read back from the journal:
 
 - Each member asked for the team's game, offered its one time, and has a role that they offered and
   that no teammate has. Every partner that they named is on the team.
@@ -140,41 +146,41 @@ Of every team that the engine holds, whether it has just formed or was replayed 
 - A transaction with a request only commits on a team.
 - A team keeps its number, members, time and table, and one that's called off stays so. Apart from
   that, a transaction that has ended stays as it ended.
-- The minutes in which a player or a table counts as busy are just those of its teams that are still
-  on. So a call-off frees all that its team held, and nothing else.
+- A player or a table counts as busy in just the minutes of its teams. So a call-off frees all that
+  its team held, and nothing else.
 
-Of each transaction that's submitted or canceled:
+Of each transaction that's submitted:
 
-- If it forms a team, that has a length only if a member gave that one, and a table only if a member
-  named any. No earlier start would do: a member didn't offer it or had a team during that length,
-  or they needed a table and none that they shared was free for all of it.
-- Nobody is left waiting who could play: no set of waiting requests has all its partners, a role
-  each and a start in common from which they, and a table if they need one, are free for long
-  enough. That's true of an empty database, and each submit, cancel and call-off keeps it so.
+- If it forms a team, the team has a length only if a member gave that one, and a table only if a
+  member named any.
+- That team gets the earliest start that works when it forms: one that every member offered, and from
+  which they, and a table if they need one, are free for the whole length.
 - If it commits, every step of every member has passed, and the values are just what those steps
   leave when they run in order, with `set`, `add`, `delete` and `check` as described above.
 - It only aborts if a step of its own fails, or one of its group's does at their earliest start.
   Then no value changes and no team forms.
-- All the members of a group end the same way, and no other transaction changes. A cancel changes
-  only the transaction that it names.
-- If its name has already arrived, it changes nothing, and it's refused if any part differs. The
-  only other refusal of a submit is for a player who's already waiting for that game.
-- The events that are handed over to be saved replay to the very same state, and each one's bytes
-  read back as that event.
+- All the members of a group end the same way, and no other transaction changes.
+- If its name has been used before, nothing changes, and it's refused if any part differs. The engine
+  only refuses one other kind of transaction: one whose player is already waiting for that game.
 
 Of each call-off:
 
-- It's refused just if no team has had that number, and then nothing changes. Nor does anything if the
-  team was already called off.
-- It calls off that team and no other, and no submit or cancel calls off any. It's the team that's
-  marked and not each member, so there's no way to call off just some of them.
+- It's refused just if no team has had that number, and then nothing changes. Calling off the same
+  team again changes nothing either.
+- It calls off that whole team and no other. No submit or cancel calls off any.
 - All else that happens is that waiting groups run their steps, one after another, each at its earliest
   start. Each commits whole if all its steps pass, and otherwise aborts whole. No other value changes.
-- Its events also replay to the very same state.
 
-Each unmet condition that's found for a group is true of it: a partner is absent, some members name
-only each other, no time suits them all, some members outnumber the roles that they offer, the members
-with tables share none, or no shared table is free at a time that suits them all.
+A cancel changes only the transaction that it names. And of each submit, cancel and call-off:
+
+- It leaves nobody waiting who could play, if nobody was before, as in a new database. Requests could
+  play if they have all their partners, a role each and a start that works.
+- Its changes are handed over to be saved as events, which replay to the very same state. Each event's
+  bytes, taken alone, read back as that event.
+
+Each unmet condition that's found for a group is true of it: a partner is absent, some members don't
+ask for the player, no time suits them all, some members outnumber the roles that they offer, the
+members with tables share none, or no shared table is free at a time that suits them all.
 
 ### Checked at run time
 
@@ -185,13 +191,14 @@ than was asked for, that the writes were right, or that nobody was left waiting 
 
 ### Only tested
 
-- That those events all reach the journal, and that kills, power cuts, a failing disk and
-  simultaneous commands lose nothing that was reported, and never leave part of a group or of a
-  call-off. These are simulated, as is a folder that's replaced during a command. test/kills.sh kills
-  the real program's submits.
-- That no outsider joins a group, that members run and pick roles oldest first, that the oldest
-  member with tables gets their favorite, that `$time`, `$role` and `$table` are filled in, which
-  member and reason an abort names, and which waiting group goes first after a call-off.
+- That the events all reach the journal and are read back from it, and that no part of a refused
+  script is saved.
+- That kills, power cuts, a failing disk and simultaneous commands lose nothing that was reported, and
+  never leave part of a group or of a call-off. These are simulated, as is a folder that's replaced
+  during a command. test/kills.sh kills the real program's submits.
+- The engine's choices: that members run and pick roles oldest first, that the oldest member with
+  tables gets their favorite, which member and reason an abort names, and which waiting group goes
+  first after a call-off.
 - The text of the reports: who is listed, which teams are in `teams` and on a day's schedule, who is
   said to be called off, that no unmet condition is left out or out of order, and that teams, times,
   tables and roles are printed as they're kept.
@@ -200,6 +207,6 @@ than was asked for, that the writes were right, or that nobody was left waiting 
 - That a team with no length plays for just one minute.
 - That long lists of dates and times are matched quickly, even beside a year of bookings.
 
-For the second and third of those, random weeks of sign-ups and call-offs are compared with a model
-that tries every subset of the requests (src/model.tests). Some of the weeks are also run through the
-commands.
+To test who's in a group, the engine's choices and the reports, random weeks of sign-ups and call-offs
+are compared with a model that tries every subset of the requests (src/model.tests). Some of the weeks
+are also run through the commands.
