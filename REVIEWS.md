@@ -49,3 +49,55 @@ worse because `call-off` doesn't print the groups that it lets run (open questio
 6. **Wide offers that can't be met slow every call-off, and other writers wait for it.** Beside 87,600
    teams, 500 waiting pairs who offer every quarter hour from 10:00 to 20:45 all year make a call-off
    take 6 s. README.md's 1 s is for pairs who offer one time a day.
+
+## 2027-01-07, a second look (1a86a68)
+
+**No bug found.** This looked where the review above didn't, and its six cases are still open.
+
+### What was tried
+
+All of it ran through the built program.
+
+- 600 random histories against a new model that compares the reports word for word: who gets which
+  role, who aborted and why, and all seven wordings of an unmet condition, in order. Where several sets
+  of members were short of roles, any true one passed. The scripts had several transactions, repeats,
+  shuffled request lines, CRLF, players named `at` or `commit`, and roles named `$time`. Their 1,083
+  teams agreed, and 11,039 refused scripts left nothing behind.
+- 2,220 runs with one fault each, at every call that opens, reads, writes, syncs, locks or renames: an
+  I/O error, a full or read-only disk, an interruption or a kill. They covered a first submit, a group's
+  commit and its abort, a cancel, a call-off and a report. Each was saved whole or not at all, reported
+  nothing unsaved, and could be run again.
+- Every one-bit change to a small `head` and `journal`, a script cut at every byte, and a folder with
+  someone's own file named `head` or `journal`. None was misread or written over.
+- Signals while reading a script or waiting for the lock, closed streams, a lost terminal, and input,
+  output or a lock that stalls for 70 s. Also 200 first submits at once, to a folder that wasn't there.
+- 400 backups beside a busy writer, made as NOTES.md says. Once `cp` failed, saying that `head` had been
+  replaced, so check its exit code. The rest were whole, and could be written to.
+- Names and keys that look like options, odd paths for the database, scripts from pipes and links,
+  malformed dates and times, and UTF-16.
+- A 2.3 GB journal, a ring of 2,000 players, ten years of open-ended offers, and regulars who each name
+  two friends at random, so that most are in one waiting group. For 1,000 of those, `waiting` took 0.3 s
+  if they offer a week, and 21 s if each lists most of a year's dates at seven times.
+
+### For the owner to decide
+
+None of these goes against the notes, but a user could be hurt. The first three exit with 0, and give
+no warning.
+
+1. **A comma or a capital makes a new table or role, so a real one is booked twice.** Team 1 has `big`
+   from 19:00 to 21:00. A pair with `using big, corner` gets the table `big,` at 19:00, and a pair with
+   `using Big` gets `Big`. Likewise `as tank, healer` puts a second tank on a team, and `as tank or
+   healer` can give the role `or`. Should such words be refused, or the lounge list its tables?
+2. **A second payment under the same name says `committed`, and pays nothing.** Submit `begin
+   refund-ann`, `add credits/ann 5`, `commit` for one called-off game, and later for another. Both print
+   `refund-ann: committed`, but ann has 5 credits and not 10. Rule 7 needs that. Should the report say
+   that the transaction had already arrived?
+3. **A comment hides the lines after it if they end in a bare carriage return.** A script with only
+   those line endings is refused, unless it begins with a comment. Then it runs nothing and prints
+   nothing. With one stray, as in `add n -5 # fee\rcheck n >= 0`, the check is skipped and `n` commits
+   as -5. Should a comment with a control character be refused, as a word is?
+4. **A friend who is being paid for can abort for good.** Ann waits with `add credits/bob 5`. Bob has no
+   credits, and arrives with `add credits/bob -5` and `check credits/bob >= 0` before his request. He
+   aborts alone and ann goes on waiting, though every step would pass in the group, where she runs
+   first. With those steps after his request, both commit. Only NOTES.md says that the steps before a
+   request are also tried alone.
