@@ -943,3 +943,25 @@ test "every command agrees that there's a database just if a submit has succeede
     }
   })
 }
+
+// ## Hard-linked copies
+
+// As `cp -al` does, with the head before the journal.
+fn link_copy(from: Str, to: Str) {
+  io.make_folders("./{to}")
+  for name in io.list_names("./{from}") {
+    file_details.make_hard_link("./{from}/{name}", "./{to}/{name}")
+  }
+}
+
+test "calling off a team in a hard-linked copy leaves the original's new team" with scenarios {
+  with_three_teams(() => {
+    link_copy("db", "copy")
+    _ = submit_script(pair("go", ("fay", "gus"), ("black", "white"), "12:00"))
+    teams = output_of("teams")
+    expect teams.lines().size == 4
+    expect run_command("copy call-off 1") == CommandResult { stdout: raid_called_off }
+    expect output_of("teams") == teams
+    expect run_command("copy teams").stdout.lines() == teams.lines()[1..3]
+  })
+}
