@@ -1,3 +1,4 @@
+import file_details
 import system { FakeDisk }
 
 with Fs, Disk, FileInfo, FileControl = FakeDisk.new()
@@ -67,4 +68,76 @@ test "a read fails if it can't be made durable, unless the disk is read-only" {
   expect read(folder) == "one".bytes
   Disk.sync_yielding.answer_next(:failed(:full))
   expect read(folder) fails io.Error { reason: :full, .. }
+}
+
+// ## Folders that share their files
+
+// There are three of them, each named by its number.
+type Place = Int where 0 <= it < 3
+
+fn folder_at(place: Place) -> io.Folder { io.Folder.open_or_create("./{place}") }
+
+fn link(name: Str, from: Place, to: Place) {
+  io.make_folders("./{to}")
+  file_details.make_hard_link("./{from}/{name}", "./{to}/{name}")
+}
+
+type Move =
+  | write(Place)
+  | write_on_failing_disk(Place, good_changes: GoodChanges)
+  | back_up(from: Place, to: Place, is_busy: Bool)  // if it is, with a write between the two files
+
+type GoodChanges = Int where 0 <= it <= 12
+
+// What each folder should hold, and the journals that slow readers opened, with what they expect.
+type Lounges { texts: List<Text>, readers: List<(io.File, Text)> = [] }
+
+fn Lounges.write(edit self, place: Place, text: Str) {
+  append(folder_at(place), _ => copy text.bytes)
+  @texts[place].add(text)
+}
+
+fn Lounges.make(edit self, move: Move, text: Str) {
+  match move {
+    :write(place) => @write(place, text)
+    :write_on_failing_disk(place, good_changes) => {
+      Fs.failing_changes = [good_changes]
+      @write(place, text) catch _ {
+        if read(folder_at(place)) == "{@texts[place]}{text}".bytes { @texts[place].add(text) }
+      }
+
+      Fs.failing_changes = []
+    }
+    :back_up(from, to, is_busy) => if from != to {
+      io.remove_tree("./{to}")
+      link("head", from, to)
+      @texts[to] = @texts[from]
+      if is_busy { @write(from, text) }
+      link("journal", from, to)
+    }
+  }
+}
+
+fn expect_independence(moves: [Move]) {
+  var lounges = Lounges { texts: ["", "", ""] }
+  for place in 0..3 { lounges.write(place, "lounge {place}") }
+  for turn, move in moves {
+    lounges.make(move, ", turn {turn}")
+    for place, text in lounges.texts {
+      expect read(folder_at(place)) == text.bytes
+      lounges.readers.push((folder_at(place).open("journal"), text))
+    }
+
+    for (file, text) in lounges.readers { expect file.read_exact(0, text.size) == text.bytes }
+  }
+}
+
+test "each folder and each slow reader has just its own appends, whatever is linked" (
+  moves: List<Move>,
+) {
+  expect_independence(moves)
+}
+
+test "a copy that's left with a longer journal doesn't cut it under the original's reader" {
+  expect_independence([:back_up(0, 1, true), :write(0), :write(1)])
 }

@@ -965,3 +965,76 @@ test "calling off a team in a hard-linked copy leaves the original's new team" w
     expect run_command("copy teams").stdout.lines() == teams.lines()[1..3]
   })
 }
+
+test "whatever fails, a write to one of two linked folders is whole, and the other is untouched"
+    with scenarios {
+  with_table_wanted(() => {
+    link_copy("db", "copy")
+    check_all_or_nothing("db call-off 1", reads: whole_state + ["copy status"])
+  })
+}
+
+test "writers to two linked folders at once don't meet" with scenarios {
+  with_table_wanted(() => {
+    link_copy("db", "copy")
+    check_concurrent(
+      "db submit",
+      "copy call-off 1",
+      reads: ["db status", "copy status"],
+      first_input: gift("a", 0),
+    )
+  })
+}
+
+// The hidden file of a save that's under way is linked too.
+test "a copy that's linked and written to during a submit is a database of its own" with scenarios {
+  operation = each(1..=50)
+  with_lounge(() => {
+    if each(false, true) { link_copy("db", "earlier") }
+    (ran, copied) = sim.pause_at_file_operation(
+      operation,
+      1m,
+      () => run_command("db submit", input: gift("late", 1)),
+      _ => {
+        link_copy("db", "copy")
+        before = run_command("copy status").stdout
+        expect run_command("copy submit", input: gift("own", 2)).exit_code == 0
+        before + "own: committed\n"
+      },
+    )
+
+    if operation == 50 { expect copied is none }  // So no operation was left out.
+
+    expect ran == CommandResult { stdout: "late: committed\n" }
+    expect output_of("status") == "setup: committed\nlate: committed\n"
+    if copied is some(stdout) {
+      expect run_command("copy status") == CommandResult { stdout }
+    }
+  })
+}
+
+test "a write to an older linked copy, and then a power cut, take nothing from the original"
+    with scenarios {
+  operation = each(1..=60)
+  with_lounge(() => {
+    io.make_folders("copy")
+    file_details.make_hard_link("db/head", "copy/head")
+    _ = submit_script(gift("kept", 1))
+    file_details.make_hard_link("db/journal", "copy/journal")
+    io.sync("copy")
+
+    (_, killed) = sim.pause_at_file_operation(
+      operation,
+      1m,
+      () => run_command("db submit", input: gift("late", 1)),
+      writer => sim.kill(writer),
+    )
+
+    if operation == 60 { expect killed is none }  // So no operation was left out.
+
+    expect run_command("copy submit", input: gift("own", 2)).exit_code == 0
+    scenarios.power_loss()
+    expect output_of("status kept") == "kept: committed\n"
+    expect run_command("copy status").stdout == "setup: committed\nown: committed\n"
+  })
+}
