@@ -24,6 +24,7 @@ The ticket for `call-off` doesn't mention groups that are waiting for the minute
 8. If I named tables, I play on one of them. I play for at least any length that I gave.
 9. My team is called off for all of us or for none, even through a kill, and it never comes back.
 10. Calling off a team frees only what it held. Every other team keeps its players, time and table.
+11. Nothing that I do by command to one database changes a copy of it, even a hard-linked one.
 
 ## Other rules
 
@@ -98,7 +99,9 @@ The ticket for `call-off` doesn't mention groups that are waiting for the minute
   in use, copy `head` first, and then `journal`.
 - If the folder is renamed or replaced, a command that's running finishes on the database that it
   opened. So restore a backup by moving a folder into place, and not by copying over the files. The
-  folder may be a link, but `head` and `journal` may not.
+  folder may be a link, but `head` and `journal` may not be symbolic links.
+- A write copies the whole journal, and so needs room for it, if a hard-linked copy shares that file
+  or the last write was cut short. Later writes only add to it.
 - A journal is also damaged if an event in it breaks rule 1, 2, 5 or 8, repeats an arrival, ends a
   transaction that isn't waiting, or calls off a team that's unknown or already called off. So making
   those rules stricter could refuse an existing database.

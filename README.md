@@ -80,6 +80,9 @@ Commands may run at the same time. Each is saved whole or not at all, before it 
 one is interrupted, run it again: a transaction that has already arrived is only reported, and so is
 a team that has already been called off.
 
+A copy of the folder is a database of its own, even one that's made of hard links, as by `cp -al`. If
+the original is in use, copy `head` before `journal`.
+
 The exit code is 0 if the command was carried out, even if a transaction aborted. It's 1 for a
 refused script or cancel, or an unknown name, key or team, 2 for a wrong command line, and 3 if a file
 can't be read or written, or the database is missing or damaged.
@@ -196,6 +199,7 @@ than was asked for, that the writes were right, or that nobody was left waiting 
 - That kills, power cuts, a failing disk and simultaneous commands lose nothing that was reported, and
   never leave part of a group or of a call-off. These are simulated, as is a folder that's replaced
   during a command. test/kills.sh kills the real program's submits.
+- That writing to a database leaves its hard-linked copies as they were.
 - The engine's choices: that members run and pick roles oldest first, that the oldest member with
   tables gets their favorite, which member and reason an abort names, and which waiting group goes
   first after a call-off.

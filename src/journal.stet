@@ -1,7 +1,7 @@
 // A database's files. `journal` only grows, and `head` says how much of it has been committed.
 //
 // An append writes and syncs its bytes, and then replaces the head in one step. So whatever lies
-// past the head is left from a crash and can be cut off, while a journal that doesn't match its
+// past the head is left from a crash and can be dropped, while a journal that doesn't match its
 // head has been damaged and is refused. The bytes before the head never change, so readers need no
 // lock.
 //
@@ -9,6 +9,7 @@
 // two calls.
 import bytes { Bytes }
 import crc
+import file_details
 import io
 import system
 
@@ -70,10 +71,7 @@ pub fn append<E>(folder: io.Folder, decide: fn([u8]?) -> List<u8> fails E) {
   if saved is none { save_head(folder, unborn_head) }
 
   contents: [u8] = saved else []
-  var file = folder.open_to_write("journal")
-  file.resize(contents.size)
-  file.write_at(contents.size, added)
-  file.sync()
+  extend_journal(folder, contents, added)
 
   // This is saved even if nothing was added, since the disk may have failed as the last writer
   // saved its head, and our caller is about to confirm that writer's work.
@@ -83,6 +81,23 @@ pub fn append<E>(folder: io.Folder, decide: fn([u8]?) -> List<u8> fails E) {
   }
 
   save_head(folder, head) catch cause { fail Unconfirmed { cause } }
+}
+
+// A hard-linked copy of the folder shares its journal. Even after one of them has taken a new file,
+// bytes past the other's head may be what a reader is using, or what a power cut brings back. So a
+// file is only added to if it has one name and ends at the head, and is otherwise replaced.
+fn extend_journal(folder: io.Folder, contents: [u8], added: [u8]) {
+  file = folder.open_to_write("journal")
+  details = file_details.metadata_of(file)
+  if details.links == 1 and details.size == contents.size {
+    file.write_at(contents.size, added)
+    file.sync()
+  } else {
+    folder.save_with("journal", add => {
+      add(contents)
+      add(added)
+    })
+  }
 }
 
 fn save_head(folder: io.Folder, head: Head) { folder.save("head", bytes.encode(head)) }
