@@ -1038,3 +1038,14 @@ test "a write to an older linked copy, and then a power cut, take nothing from t
     expect run_command("copy status").stdout == "setup: committed\nown: committed\n"
   })
 }
+
+// ## Names that were meant as a list
+
+test "a comma after a table's name doesn't book it a second time" with scenarios {
+  with_three_teams(() => {
+    script = gift("fee", 1) + pair("go", ("ida", "jo"), ("a", "b"), "19:00", "using big, corner")
+    expect run_command("db submit", input: script)
+      == complaint(1, "line 11: `big,` can't be a name, so separate names with spaces alone")
+    expect run_command("db status fee") == complaint(1, "no transaction is named fee")
+  })
+}
