@@ -1049,3 +1049,19 @@ test "a comma after a table's name doesn't book it a second time" with scenarios
     expect run_command("db status fee") == complaint(1, "no transaction is named fee")
   })
 }
+
+const golden_lists = embed "golden_lists/"
+
+test "such names that an earlier release took can still be canceled and called off" with scenarios {
+  with_machine(() => {
+    for (name, contents) in golden_lists { scenarios.write_file("db/{name}", contents) }
+    expect output_of("teams")
+      == "team 1 plays darts at 2027-01-13T19:00 on big,: ida, as first, and as or\n"
+    expect output_of("cancel kit-go") == "kit-go: canceled\n"
+    expect output_of("call-off 1") == """
+      ida-darts: called off, was on team 1, as first at 2027-01-13T19:00 on big,
+      jo-darts: called off, was on team 1, as or at 2027-01-13T19:00 on big,
+
+      """
+  })
+}

@@ -176,3 +176,50 @@ test "a damaged script is read or refused, and never panics" (position: u16, new
   if new_byte is some(byte) { script[index] = byte } else { script.truncate(index) }
   _ = complaint(script)
 }
+
+// ## Names that were meant as a list
+
+table Piece   | text: Str {
+  comma       | ","
+  conjunction | "and"
+  choice      | "or"
+  capital     | "Or"
+  letter      | "c"
+}
+
+type Pieces = List<Piece> where 1 <= it.size <= 3
+
+test "a word is refused just where it would be a name, and only if it separates a list" (
+  pieces: Pieces,
+) {
+  word = pieces.map(piece => piece.text).join("")
+  separates = pieces.has(:comma) or pieces[..] is [:conjunction] | [:choice]
+  for written in [word, "'{word}'", "\"{word}\"", "\\{word}", "{word[..1]}''{word[1..]}"] {
+    for (line, right, wrong) in [
+      (3, "for ann", "for WORD"),
+      (4, "with bob", "with WORD bob"),
+      (4, "cy bob", "cy WORD"),
+      (5, "cy bob", "cy\nwith WORD"),
+      (6, "tank healer", "tank WORD healer"),
+      (8, "delete x", "as WORD"),
+      (8, "delete x", "using WORD"),
+      (9, "delete x", "using big\nusing small WORD corner"),
+    ] {
+      refusal = "{line}: `{word}` can't be a name, so separate names with spaces alone"
+      expect complaint_after(right, wrong.replace("WORD", written))
+        == if separates { refusal } else { none }
+    }
+
+    for (right, other) in [
+      ("ann-raid", "WORD"),
+      ("raid for", "WORD for"),
+      ("delete x", "set WORD WORD\nadd WORD 1\ndelete WORD\ncheck WORD is WORD\nabort WORD"),
+      ("healer", "healer # WORD"),
+    ] {
+      expect complaint_after(right, other.replace("WORD", written)) is none
+    }
+  }
+}
+
+expect complaint_after("cy", "'lee, max'")
+  == "4: `lee, max` can't be a name, so separate names with spaces alone"

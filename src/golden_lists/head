@@ -1,0 +1,1 @@
+‚‡«üúzð4Ñ‹z??t
