@@ -90,6 +90,10 @@ The ticket for `call-off` doesn't mention groups that are waiting for the minute
   player for one game refuses the whole script. Layout and comments don't count as contents.
 - Names, roles, tables and keys are single words, and are compared exactly, so `Ann` isn't `ann`. No
   word may have a control character.
+- Only the ASCII comma and the lower-case `and` and `or` are refused in a request's names, even in
+  quotes. A game, a transaction, a key or a value may have them.
+- A saved request with such a name can still be matched, canceled and called off. Sending it again is
+  refused, like any script with that name.
 - In a step, a `$` before an ASCII letter has to begin `$time`, `$role` or `$table`. A `$` in the
   name of a role or a table is plain text.
 - Numbers have 64 bits. A sum that overflows aborts, as does arithmetic on a value that's no number.

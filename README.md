@@ -110,6 +110,10 @@ All of a request's lines but `lasting` may repeat. A team plays for the longest 
 gave, or else for one minute. It gets the earliest offered start at which its members are free for
 all that time. If any of them has `using`, a table that each of those named has to be free too.
 
+Separate names with spaces. The whole script is refused if a player, partner, role or table has a comma
+in it, or is `and` or `or`. **Any new spelling is a new table or role,** since the engine has no list
+of them. So `Big` isn't `big`, and two teams can get one real table that way.
+
 A transaction has at most one request, and with none it runs at once. After the request, `$time` and
 `$role` stand for what the group agreed on, and so does `$table` if the request has `using`. A
 waiting transaction holds no locks and has written nothing. When its group matches, each member runs

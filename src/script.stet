@@ -72,21 +72,22 @@ fn parse_transaction(first: Line, edit lines: Deque<Line>) -> Transaction {
 }
 
 fn parse_request(first: Line, edit lines: Deque<Line>) -> Request {
-  [game, "for", player] = first.operands[..] else fail first.expected("request GAME for PLAYER")
+  [game, "for", asker] = first.operands[..] else fail first.expected("request GAME for PLAYER")
+  player = first.listed_name(asker)
   var partners = Set<Text>(), spans = List<Span>(), roles = Set<Text>()
   var length: Length? = none, tables = Set<Text>()
   while lines.first() is some(line) {
     match line.keyword {
-      "with" => partners.extend(line.operands.map(word => line.name(word)))
+      "with" => partners.extend(line.operands.map(word => line.listed_name(word)))
       "on" => spans.append(parse_spans(line))
-      "as" => roles.extend(line.operands.map(word => line.name(word)))
+      "as" => roles.extend(line.operands.map(word => line.listed_name(word)))
       "lasting" => {
         if length is not none { fail line.error("the request already has a length") }
         length = parse_length(line)
       }
       "using" => {
         if line.operands.is_empty() { fail line.expected("using TABLE...") }
-        tables.extend(line.operands.map(word => line.name(word)))
+        tables.extend(line.operands.map(word => line.listed_name(word)))
       }
       else => break
     }
@@ -104,7 +105,7 @@ fn parse_request(first: Line, edit lines: Deque<Line>) -> Request {
 
   Request {
     game: first.name(game),
-    player: first.name(player),
+    player,
     partners: partners.keys(),
     times: spans,
     roles: roles.keys(),
@@ -186,6 +187,15 @@ fn Line.name(self, word: Str) -> Text {
   }
 
   word
+}
+
+// Players, roles and tables come in lists, where a separator would pass for a name or part of one.
+fn Line.listed_name(self, word: Str) -> Text {
+  if word.has(',') or word is "and" | "or" {
+    fail @error("`{word}` can't be a name, so separate names with spaces alone")
+  }
+
+  @name(word)
 }
 
 fn Line.integer(self, word: Str) -> Int {
