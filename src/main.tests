@@ -1065,3 +1065,31 @@ test "such names that an earlier release took can still be canceled and called o
       """
   })
 }
+
+// ## Who is told
+
+test "a call-off reports the groups that it commits and aborts, but only once" with scenarios {
+  with_machine(() => {
+    broke = "on 2027-01-13 at 20:00; add credits/fay -5; check credits/fay >= 0"
+    _ = submit_script(
+      paid_raid
+        + ask("bob", "raid", "ann", "healer", "on 2027-01-13 at 19:00")
+        + ask("cy", "chess", "dee", "white", "on 2027-01-13 at 19:00; lasting 60; using big")
+          .replace("commit", "add owes/cy 5\ncommit")
+        + ask("eve", "go", "fay", "black", "on 2027-01-13 at 20:00; using big")
+        + ask("fay", "go", "eve", "white", broke)
+        + pair("pool", ("gus", "hal"), ("spots", "stripes"), "19:30", "using big")
+        + ask("dee", "chess", "cy", "black", "on 2027-01-13 at 19:00")
+    )
+
+    expect output_of("call-off 1") == raid_called_off + """
+      cy-chess: committed on team 2, as white at 2027-01-13T19:00 until 20:00 on big
+      dee-chess: committed on team 2, as black at 2027-01-13T19:00 until 20:00 on big
+      eve-go: aborted with fay-go: credits/fay is -5, which isn't >= 0
+      fay-go: aborted: credits/fay is -5, which isn't >= 0
+
+      """
+    expect output_of("call-off 1") == raid_called_off
+    expect output_of("get owes/cy") == "5\n"
+  })
+}
