@@ -1093,3 +1093,20 @@ test "a call-off reports the groups that it commits and aborts, but only once" w
     expect output_of("get owes/cy") == "5\n"
   })
 }
+
+fn endings() -> List<Text> {
+  lines = run_command("db status").stdout.lines().map(line => Text(line))
+  lines.filter(line => line.contains(": committed") or line.contains(": aborted"))
+}
+
+test "every command names all that it commits or aborts, in the model's order" with scenarios {
+  (week, _) = model.compare_call_offs(u64(each(0..30)))
+  with_machine(
+    () => for call in week.calls {
+      before = endings()
+      output = output_of(call.command, call.input)
+      for line in endings() { expect before.has(line) or output.lines().has(line) }
+      expect output == call.output
+    }
+  )
+}

@@ -125,7 +125,7 @@ fn Game.when(self) -> Text {
 type Model {
   waiting: List<SignUp> = [],
   numbers: Numbers = Map(),
-  endings: Map<Text, Text> = Map(),  // in a report's words
+  endings: Map<Text, Text> = Map(),  // in a report's words, and in the order that they came
   teams: List<Game> = [],
 }
 
@@ -452,11 +452,13 @@ fn Week.cancel(edit self, name: Str) {
 fn Week.call_off_any(edit self, edit model: Model, edit rng: random.Rng) {
   if model.teams.is_empty() { return }
   at = rng.below(model.teams.size)
+  ended_before = model.endings.size
   model.call_off(at)
   @journal.append(@db.call_off(at + 1))
   model.expect_same_as(@db)
 
-  output = report.statuses(@db, model.teams[at].group.map(member => member.name))
+  members: List<Text> = model.teams[at].group.map(member => member.name)
+  output = report.statuses(@db, members + model.endings.keys()[ended_before..])
   @calls.push(Call { command: "call-off {at + 1}", output })
 }
 
@@ -558,9 +560,9 @@ test "many pairs who compete for the tables get what the model gives them" (seed
   }
 }
 
-// Five pairs want two tables for one day, so some of them wait. Returns the events that each
-// call-off led to.
-fn compare_call_offs(seed: u64) -> List<List<Event>> {
+// Five pairs want two tables for one day, so some of them wait. Returns the week, and the events
+// that each call-off led to.
+pub fn compare_call_offs(seed: u64) -> (Week, List<List<Event>>) {
   var rng = random.new(seed), model = Model {}, week = Week {}, sign_ups = List<SignUp>()
   for pair in 0..5 {
     (one, other) = (rng.below(3), 3 + rng.below(6))
@@ -591,7 +593,7 @@ fn compare_call_offs(seed: u64) -> List<List<Event>> {
     led_to.push(week.journal[event_count..])
   }
 
-  led_to
+  (week, led_to)
 }
 
 test "groups that wait for called-off teams get what the model gives them" (seed: u64) {
@@ -599,7 +601,7 @@ test "groups that wait for called-off teams get what the model gives them" (seed
 }
 
 test "those runs reach call-offs that are repeated, or that several groups were waiting for" {
-  runs = List.filled_by(30, seed => compare_call_offs(u64(seed))).join([])
+  runs = List.filled_by(30, seed => compare_call_offs(u64(seed)).1).join([])
   expect runs.any(events => events.is_empty())
   expect runs.any(events => events[..] is [:called_off(_), :committed(_), :committed(_), ..])
   expect runs.any(events => events[..] is [:called_off(_), :aborted(_), :committed(_), ..])
