@@ -2,13 +2,7 @@
 
 ## Open questions about the spec
 
-The ticket for `call-off` doesn't mention groups that are waiting for the minutes that it frees. Rule
-4 says that they can't be left waiting, so `call-off` matches them at once. That raises two questions:
-
-1. Who goes first if several groups want those minutes? For now it's the group with the oldest
-   waiting request, and not the one that was complete first.
-2. Should `call-off` print the groups that it lets commit or abort, as `submit` does? For now it
-   doesn't, since the ticket gives its output as the members' statuses. `teams` and `status` show them.
+None.
 
 ## Rules that must always hold
 
@@ -25,6 +19,7 @@ The ticket for `call-off` doesn't mention groups that are waiting for the minute
 9. My team is called off for all of us or for none, even through a kill, and it never comes back.
 10. Calling off a team frees only what it held. Every other team keeps its players, time and table.
 11. Nothing that I do by command to one database changes a copy of it, even a hard-linked one.
+12. A command that succeeds names every transaction that it commits or aborts.
 
 ## Other rules
 
@@ -39,8 +34,10 @@ The ticket for `call-off` doesn't mention groups that are waiting for the minute
 - A start isn't workable if a member has another team in any minute of the new team's length.
 - A request says which of a partner's sign-ups it means by a game's name. A player may wait for any
   number of games, but has one waiting request for each.
-- A team may get a time that has passed, if it's the earliest that everyone offered. The engine
-  never reads the clock, so a request doesn't expire.
+- A team may get a time that has passed, if it's the earliest that everyone offered, even after a
+  call-off. The engine never reads the clock, so a request doesn't expire.
+- If several groups want the minutes that a call-off frees, the one with the oldest waiting request
+  goes first, and not the one that was complete first.
 - If a step fails at the earliest time, the group aborts, and no later one is tried. So
   `check room/$time missing` doesn't look for a free evening, as `using` does.
 - A step can't hold a plain `$` before a letter, even in quotes. So a player named `Ke$ha` can sign

@@ -64,7 +64,7 @@ plays/ann/2027-01-13T20:00 = healer
 |-|-|
 | `submit [SCRIPT]` | Runs a script, from a file or standard input. It makes the database if needed. |
 | `cancel NAME` | Withdraws a waiting transaction. Its partners go on waiting. |
-| `call-off NUMBER` | Calls off a whole team for good, and prints its members' statuses. |
+| `call-off NUMBER` | Calls off a whole team for good, and prints its members and the groups that ran. |
 | `teams` | Lists the teams that have formed, and haven't been called off. |
 | `schedule DAY` | Lists those that play in any minute of a date, by start and then by number. |
 | `waiting` | Lists the waiting transactions, each with its unmet conditions. |
@@ -74,7 +74,13 @@ plays/ann/2027-01-13T20:00 = healer
 Calling off a team frees its players and its table, and its members then read `called off, was on
 team 1, …`. What their steps wrote isn't undone, and no team's number changes or is used again. Groups
 that were waiting for those minutes are matched at once, beginning with the one that has the oldest
-request. `call-off` doesn't print them, so look at `teams` or `status` afterwards.
+request, and even if the time has passed. After the team's members, `call-off` prints everyone whom it
+committed or aborted, group by group as they ran, and oldest first within each. Calling off the team
+again prints only its members, so if the first report was lost, look at `status`.
+
+**Before you call off a team, give any refund, and cancel stale or doubled requests.** Otherwise a
+waiting player may abort for want of the refund, or be booked and charged for a game that they no
+longer want.
 
 Commands may run at the same time. Each is saved whole or not at all, before it prints anything. If
 one is interrupted, run it again: a transaction that has already arrived is only reported, and so is
@@ -207,7 +213,8 @@ than was asked for, that the writes were right, or that nobody was left waiting 
 - The engine's choices: that members run and pick roles oldest first, that the oldest member with
   tables gets their favorite, which member and reason an abort names, and which waiting group goes
   first after a call-off.
-- The text of the reports: who is listed, which teams are in `teams` and on a day's schedule, who is
+- The text of the reports: that a command names everyone whom it commits or aborts, who else is
+  listed, which teams are in `teams` and on a day's schedule, who is
   said to be called off, that no unmet condition is left out or out of order, and that teams, times,
   tables and roles are printed as they're kept.
 - Reading scripts, dates and teams' numbers, and reading databases that earlier releases wrote.

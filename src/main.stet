@@ -96,7 +96,7 @@ fn submit(folder: Path, text: [u8]) -> Text {
 }
 
 fn call_off(folder: Path, number: Ordinal) -> Text {
-  var seats = List<Seat>()
+  var seats = List<Seat>(), applied = List<Event>()
   db = store.change(folder, may_create: false, (edit db) => {
     team = number.to_int() else fail Refusal.unknown_team(number)
     applied = db.call_off(team)
@@ -104,7 +104,7 @@ fn call_off(folder: Path, number: Ordinal) -> Text {
     applied
   })
 
-  report.statuses(db, seats.map(seat => seat.transaction))
+  report.call_off(db, seats, applied)
 }
 
 fn status(folder: Path, names: [Text]) -> Text {

@@ -701,7 +701,8 @@ test "a group that was waiting for a called-off team's table or player plays at 
         + pair("pool", ("ann", "ivy"), ("spots", "stripes"), "21:59", "lasting 2")
     )
 
-    expect output_of("call-off 1") == raid_called_off
+    expect output_of("call-off 1")
+      == raid_called_off + output_of("status fay-go gus-go bob-snap hal-snap")
     expect output_of("status fay-go hal-snap ivy-pool") == """
       fay-go: committed on team 4, as black at 2027-01-13T20:00 on big
       hal-snap: committed on team 5, as right at 2027-01-13T21:59
@@ -757,7 +758,7 @@ fn with_table_wanted(scene: fn()) {
 
 test "a table that an earlier release booked goes to a group that it kept waiting" with scenarios {
   with_table_wanted(() => {
-    expect output_of("call-off 1") == raid_called_off
+    expect output_of("call-off 1") == raid_called_off + output_of("status fay-go gus-go")
     expect output_of("teams")
       == "team 2 plays go at 2027-01-13T20:00 on big: fay as black, gus as white\n"
   })
@@ -786,6 +787,7 @@ test "a call-off beside another command acts as if one ran after the other" with
 test "a team that was seen to be called off isn't brought back by a power cut" with scenarios {
   (question, operation) = (each("status", "call-off 1"), each(1..=45))
   with_table_wanted(() => {
+    first_head = scenarios.read_file_bytes("db/head")
     (_, killed) = sim.pause_at_file_operation(
       operation,
       1m,
@@ -795,10 +797,17 @@ test "a team that was seen to be called off isn't brought back by a power cut" w
 
     if operation == 45 { expect killed is none }  // So no operation was left out.
 
+    // The head is looked at directly, since a command would sync it.
+    was_saved = scenarios.read_file_bytes("db/head") != first_head
     answer = output_of(question)
     scenarios.power_loss()
-    expect output_of(if question == "status" { "status" } else { "status ann-raid bob-raid" })
-      == answer
+    if question == "status" {
+      expect output_of("status") == answer
+    } else {
+      // Only the run that calls off the team reports the group that got its table.
+      members = output_of("status ann-raid bob-raid")
+      expect answer == members + if was_saved { "" } else { output_of("status fay-go gus-go") }
+    }
   })
 }
 

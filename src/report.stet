@@ -2,13 +2,25 @@
 import time { Date }
 import ./database { Database, Refusal }
 import ./events { Event }
-import ./matching { Team, Unmet }
+import ./matching { Seat, Team, Unmet }
 import ./times { Time }
 import ./transactions { Request, Transaction }
 
 // Says how the script's transactions stand, and any earlier ones that ended along with them.
 pub fn submission(db: Database, script: [Transaction], applied: [Event]) -> Text {
   var names = Set.of(script.map(transaction => transaction.name))
+  names.extend(ended_by(applied))
+  statuses(db, names.keys().sorted_by(name => db.entry(name).arrival))
+}
+
+// Says how the team's members stand, and then the groups that ran because it was called off.
+pub fn call_off(db: Database, seats: [Seat], applied: [Event]) -> Text {
+  statuses(db, seats.map(seat => seat.transaction)) + statuses(db, ended_by(applied))
+}
+
+// Those that committed or aborted, in the order that they ran.
+fn ended_by(applied: [Event]) -> List<Text> {
+  var names = List<Text>()
   for event in applied {
     match event {
       :committed(commit) => names.extend(commit.group)
@@ -17,7 +29,7 @@ pub fn submission(db: Database, script: [Transaction], applied: [Event]) -> Text
     }
   }
 
-  statuses(db, names.keys().sorted_by(name => db.entry(name).arrival))
+  names
 }
 
 pub fn waiting(db: Database) -> Text { statuses(db, db.waiting_names()) }

@@ -52,7 +52,9 @@ echo "2027-01-01..2027-12-31 at $every_five_minutes" | pairs long 721 \
 # A call-off looks at every waiting group. Here 2,000 pairs want a table at noon on any day.
 yes "2027-01-01..2027-12-31 at 12:00" | head -n 2000 | pairs late 60 \
   | expect_within 60 "no time is free on"
-timeout 30 "$PROGRAM" db call-off 87420 | grep -q "^chess87420-1: called off, was on team 87420, "
+timeout 30 "$PROGRAM" db call-off 87420 > report
+grep -q "^chess87420-1: called off, was on team 87420, " report
+[ "$(wc -l < report)" -eq 4 ]
 "$PROGRAM" db status late1-0 late2-0 > report
 grep -q "^late1-0: committed on team 87602, as a at 2027-12-31T12:00 until 13:00 on table20$" report
 grep -q "^late2-0: waiting$" report
