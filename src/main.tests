@@ -1119,3 +1119,17 @@ test "every command names all that it commits or aborts, in the model's order" w
     }
   )
 }
+
+fn already_arrived(name: Str) -> Text {
+  "entangle: {name} had already arrived, and wasn't run again\n"
+}
+
+test "a second refund under one name says that it wasn't run" with scenarios {
+  with_machine(() => {
+    refund = "begin refund-ann\nadd credits/ann 5\ncommit\n"
+    expect submit_script(refund) == "refund-ann: committed\n"
+    expect run_command("db submit", input: refund)
+      == CommandResult { stdout: "refund-ann: committed\n", stderr: already_arrived("refund-ann") }
+    expect output_of("get credits/ann") == "5\n"
+  })
+}
