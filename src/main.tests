@@ -1133,3 +1133,41 @@ test "a second refund under one name says that it wasn't run" with scenarios {
     expect output_of("get credits/ann") == "5\n"
   })
 }
+
+// These commit, abort, wait, and form a team with the one that waits. The last has a long, odd
+// name.
+const repeatable: List<Text> = [
+  gift("small", 1),
+  gift("large", 99),
+  sign_up("ann", "bob", (11, 15), "tank"),
+  sign_up("bob", "ann", (11, 15), "bard"),
+  "begin '\"é\\{"long".repeat(500)}'\ncommit\n",
+]
+
+type Pick = Int where 0 <= it < 5
+type Picks = List<Pick> where it.size <= 6
+type Scripts = List<(Picks, Bool)> where it.size <= 4
+
+test "each repeat is named in the script's order, unless the script is refused" (scripts: Scripts)
+    with scenarios {
+  with_lounge(() => {
+    var arrived = Set<Pick>()
+    for (picks, is_refused) in scripts {
+      text = picks.map(pick => repeatable[pick]).join("")
+      if is_refused {
+        expect run_command("db submit", input: text + gift("setup", 1))
+          == complaint(1, "setup is already the name of a different transaction")
+        continue
+      }
+
+      var notices = ""
+      for pick in picks {
+        name = script.parse(repeatable[pick])[0].name
+        if not arrived.add(pick) { notices.add(already_arrived(name)) }
+      }
+
+      ran = run_command("db submit", input: text)
+      expect (ran.exit_code, ran.stderr) == (0, notices)
+    }
+  })
+}
