@@ -2,7 +2,9 @@
 
 ## Open questions about the spec
 
-None.
+What if `submit` skips a repeat, and standard error can't be written? The ticket keeps the exit code
+as it is, but also says that a command that succeeds names every repeat. For now it prints its report
+and exits with 3, as it does when standard output is lost.
 
 ## Rules that must always hold
 
@@ -19,7 +21,8 @@ None.
 9. My team is called off for all of us or for none, even through a kill, and it never comes back.
 10. Calling off a team frees only what it held. Every other team keeps its players, time and table.
 11. Nothing that I do by command to one database changes a copy of it, even a hard-linked one.
-12. A command that succeeds names every transaction that it commits or aborts.
+12. A command that succeeds names every transaction that it commits or aborts, and every one that
+    it skips as a repeat.
 
 ## Other rules
 
@@ -85,6 +88,7 @@ None.
   said once no partner is absent. If several sets of members are short of roles, one is named.
 - A syntax error, a name that's reused for different contents, or a second waiting request from one
   player for one game refuses the whole script. Layout and comments don't count as contents.
+- A repeat gets a notice each time that it's in the script, but its status is printed once.
 - Names, roles, tables and keys are single words, and are compared exactly, so `Ann` isn't `ann`. No
   word may have a control character.
 - Only the ASCII comma and the lower-case `and` and `or` are refused in a request's names, even in

@@ -84,7 +84,10 @@ longer want.
 
 Commands may run at the same time. Each is saved whole or not at all, before it prints anything. If
 one is interrupted, run it again: a transaction that has already arrived is only reported, and so is
-a team that has already been called off.
+a team that has already been called off. `submit` names each such transaction on standard error, in the
+script's order, so give each new payment a name of its own:
+
+    entangle: refund-ann had already arrived, and wasn't run again
 
 A copy of the folder is a database of its own, even one that's made of hard links, as by `cp -al`. If
 the original is in use, copy `head` before `journal`.
@@ -213,9 +216,9 @@ than was asked for, that the writes were right, or that nobody was left waiting 
 - The engine's choices: that members run and pick roles oldest first, that the oldest member with
   tables gets their favorite, which member and reason an abort names, and which waiting group goes
   first after a call-off.
-- The text of the reports: that a command names everyone whom it commits or aborts, who else is
-  listed, which teams are in `teams` and on a day's schedule, who is
-  said to be called off, that no unmet condition is left out or out of order, and that teams, times,
+- The text of the reports: that a command names everyone whom it commits or aborts and every repeat
+  that it skips, who else is listed, which teams are in `teams` and on a day's schedule, who is said
+  to be called off, that no unmet condition is left out or out of order, and that teams, times,
   tables and roles are printed as they're kept.
 - Reading scripts, dates and teams' numbers, and reading databases that earlier releases wrote.
 - That `cancel` refuses a member of a team, even one that's called off.

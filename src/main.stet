@@ -39,6 +39,9 @@ Options is cli.Cli { folder as "DB", command as "COMMAND" }
 
 data NoSuchKey { key: Text }
 
+// What a command that succeeds has for standard output, and for standard error.
+data Output { text: Text, notices: Text = "" }
+
 fn main() -> u8 {
   options = cli.read<Options>("entangle") catch e { return cli.report(e) }
   folder = options.folder.text()
@@ -56,16 +59,21 @@ fn main() -> u8 {
     }
   }
 
-  io.with_stdout(add => add(output)) catch e {
+  are_notices_lost = not output.notices.is_empty() and Stderr.write(output.notices) is not :done
+  io.with_stdout(add => add(output.text)) catch e {
     return complain(3, "the command finished, but its output was lost: {e}")
+  }
+
+  if are_notices_lost {
+    return complain(3, "the command finished, but its notices were lost")
   }
 
   0
 }
 
-fn run(folder: Path, command: Command) -> Text {
-  match command {
-    :submit(file) => submit(folder, io.reader_or_stdin(file?.path()).read_all())
+fn run(folder: Path, command: Command) -> Output {
+  text = match command {
+    :submit(file) => return submit(folder, io.reader_or_stdin(file?.path()).read_all())
     :cancel(name) => {
       db = store.change(folder, may_create: false, (edit db) => db.cancel(name))
       report.statuses(db, [name])
@@ -82,9 +90,11 @@ fn run(folder: Path, command: Command) -> Text {
     }
     :values(prefix) => report.values(store.load(folder), prefix else "")
   }
+
+  Output { text }
 }
 
-fn submit(folder: Path, text: [u8]) -> Text {
+fn submit(folder: Path, text: [u8]) -> Output {
   transactions = script.parse(text)
   var applied = List<Event>()
   db = store.change(folder, may_create: true, (edit db) => {
@@ -92,7 +102,10 @@ fn submit(folder: Path, text: [u8]) -> Text {
     applied
   })
 
-  report.submission(db, transactions, applied)
+  Output {
+    text: report.submission(db, transactions, applied),
+    notices: report.repeats(transactions, applied),
+  }
 }
 
 fn call_off(folder: Path, number: Ordinal) -> Text {

@@ -50,9 +50,13 @@ fn with_lounge(scene: fn()) {
   })
 }
 
-fn output_of(command: Str, input: Str = "") -> Text {
+fn already_arrived(name: Str) -> Text {
+  "entangle: {name} had already arrived, and wasn't run again\n"
+}
+
+fn output_of(command: Str, input: Str = "", repeats: [Text] = []) -> Text {
   ran = run_command("db {command}", input: input)
-  expect (ran.exit_code, ran.stderr) == (0, "")
+  expect (ran.exit_code, ran.stderr) == (0, repeats.map(name => already_arrived(name)).join(""))
   ran.stdout
 }
 
@@ -217,16 +221,21 @@ test "a player isn't given a second team at the same time" with scenarios {
   })
 }
 
+fn repeats_in(calls: [model.Call]) -> List<Text> { calls.filter_map(call => call.repeat) }
+
 test "a week that's saved and replayed at each command is the week that the model saw"
     with scenarios {
   week = model.compare_with_model(u64(each(0..4)))
   with_machine(() => {
     if each(true, false) {
-      for call in week.calls { expect output_of(call.command, call.input) == call.output }
+      for call in week.calls {
+        expect output_of(call.command, call.input, repeats_in([call])) == call.output
+      }
     } else {
       // It makes no difference if transactions come in one script.
       for calls in week.calls.chunks_by(call => call.command) {
-        _ = output_of(calls[0].command, calls.map(call => call.input).join("\n"))
+        input = calls.map(call => call.input).join("\n")
+        _ = output_of(calls[0].command, input, repeats_in(calls))
       }
     }
 
@@ -255,7 +264,8 @@ test "a database that the first release wrote is still read, and knows its scrip
 
       """
     expect output_of("status") == statuses
-    expect output_of("submit db/script.txt") == statuses
+    names = script.parse(io.read("db/script.txt")).map(transaction => Text(transaction.name))
+    expect output_of("submit db/script.txt", repeats: names) == statuses
     expect output_of("values") == "credits = 5\nmotto = Play on\nplays/2027-01-13T20:30 = healer\n"
   })
 }
@@ -649,7 +659,7 @@ test "calling off a team frees just what it held, and only once" with scenarios 
       )
       + pair("go", ("fay", "gus"), ("black", "white"), "21:01 22:00 23:00", "lasting 60; using big")
       + "begin ann-refund\ncheck credits/ann == 15\nadd credits/ann 5\ncommit"
-    expect submit_script(script) == """
+    expect output_of("submit", script, repeats: ["ann-raid"]) == """
       ann-raid: called off, was on team 1, as tank at 2027-01-13T19:00 until 22:00 on big
       bob-poker: committed on team 4, as dealer at 2027-01-13T19:00 until 20:30 on big
       eve-poker: committed on team 4, as player at 2027-01-13T19:00 until 20:30 on big
@@ -1118,10 +1128,6 @@ test "every command names all that it commits or aborts, in the model's order" w
       expect output == call.output
     }
   )
-}
-
-fn already_arrived(name: Str) -> Text {
-  "entangle: {name} had already arrived, and wasn't run again\n"
 }
 
 test "a second refund under one name says that it wasn't run" with scenarios {

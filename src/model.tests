@@ -432,14 +432,16 @@ fn random_sign_up(edit rng: random.Rng, name: Str) -> SignUp {
 
 // The engine in memory, with the commands that it was given and what each should print.
 pub data Week { db: Database = Database(), journal: List<Event> = [], calls: List<Call> = [] }
-pub data Call { command: Text, input: Text = "", output: Text }
+pub data Call { command: Text, input: Text = "", output: Text, repeat: Text? = none }
 
 fn Week.submit(edit self, text: Str) -> Text {
   transactions = script.parse(text)
   applied = transactions.flat_map(transaction => @db.submit(transaction))
   output = report.submission(@db, transactions, applied)
   @journal.append(applied)
-  @calls.push(Call { command: "submit", input: text, output })
+  is_repeat = @calls.any(call => call.input == text)
+  repeat: Text? = if is_repeat { transactions[0].name } else { none }
+  @calls.push(Call { command: "submit", input: text, output, repeat })
   output
 }
 

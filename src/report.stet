@@ -13,6 +13,22 @@ pub fn submission(db: Database, script: [Transaction], applied: [Event]) -> Text
   statuses(db, names.keys().sorted_by(name => db.entry(name).arrival))
 }
 
+// Has a line for each of the script's transactions that was skipped, however often it's there.
+pub fn repeats(script: [Transaction], applied: [Event]) -> Text {
+  var newcomers = Set<Text>(), text = ""
+  for event in applied {
+    if event is :arrived(transaction) { _ = newcomers.add(transaction.name) }
+  }
+
+  for transaction in script {
+    if not newcomers.swap_remove(transaction.name) {
+      text.add("entangle: {transaction.name} had already arrived, and wasn't run again\n")
+    }
+  }
+
+  text
+}
+
 // Says how the team's members stand, and then the groups that ran because it was called off.
 pub fn call_off(db: Database, seats: [Seat], applied: [Event]) -> Text {
   statuses(db, seats.map(seat => seat.transaction)) + statuses(db, ended_by(applied))
