@@ -1177,3 +1177,19 @@ test "each repeat is named in the script's order, unless the script is refused" 
     }
   })
 }
+
+// ## Line breaks that hide a line
+
+test "a stray carriage return doesn't hide a check, a table or a whole script" with scenarios {
+  (script, line) = each(
+    ("begin fee\n  add n -5 # fee\r  check n >= 0\ncommit\n", 2),
+    ("# Fees.\rbegin fee\radd n -5\rcommit\r", 1),
+    (ask("ann", "raid", "bob", "tank\rusing big", week_at_seven), 4),
+  )
+
+  with_lounge(() => {
+    expect run_command("db submit", input: script)
+      == complaint(1, "line {line}: the line has a control character")
+    expect output_of("status") == "setup: committed\n"
+  })
+}
