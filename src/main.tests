@@ -1193,3 +1193,24 @@ test "a stray carriage return doesn't hide a check, a table or a whole script" w
     expect output_of("status") == "setup: committed\n"
   })
 }
+
+test "CRLF, tabs, and commas that aren't in a request's names are all still read" with scenarios {
+  script = """
+    # darts, chess or go\tand so on
+    begin fee
+    \tcheck n missing
+    \tset note,1 "big, or corner"
+    \tset word or
+    commit
+    {ask("ida", "darts,501", "Or", "orc", "{week_at_seven}; using big corner # big, or corner")}
+    {ask("Or", "darts,501", "ida", "bandit", week_at_seven)}
+    """
+  with_three_teams(() => {
+    expect submit_script(script.replace("\n", "\r\n")) == """
+      fee: committed
+      ida-darts,501: committed on team 4, as orc at 2027-01-13T19:00 on corner
+      Or-darts,501: committed on team 4, as bandit at 2027-01-13T19:00 on corner
+
+      """
+  })
+}

@@ -223,3 +223,36 @@ test "a word is refused just where it would be a name, and only if it separates 
 
 expect complaint_after("cy", "'lee, max'")
   == "4: `lee, max` can't be a name, so separate names with spaces alone"
+
+// ## Control characters
+
+// Unicode's controls, and its two other line breaks.
+fn is_control_code(code: Int) -> Bool { code < 32 or 127 <= code < 160 or code is 0x2028 | 0x2029 }
+
+fn char_of(code: Int) -> Char { Char.of(u32(code)) else panic("that's no character") }
+
+const commented = "# One.\r\nbegin t  # Two\t# more.\n\n\tset k 'a b'\r\n \ncommit # End.\r"
+
+test "a control character is refused wherever it is, but for a tab or a line's ending" {
+  for code in 0..0x2100 {
+    if not is_control_code(code) or code is 9 | 10 { continue }
+    for at in 0..=commented.size {
+      (before, after) = (commented[..at], commented[at..])
+      text = "{before}{char_of(code)}{after}"
+      ends_line = not before.ends_with("\r") and (after.is_empty() or after.starts_with("\n"))
+      if code == 13 and ends_line {
+        expect parse(text) == parse(commented)
+      } else {
+        expect complaint(text) == "{before.count("\n") + 1}: the line has a control character"
+      }
+    }
+  }
+}
+
+test "a comment may have a tab, or any other character" {
+  for code in 0..0xd800 {
+    if code == 9 or not is_control_code(code) {
+      expect parse(commented.replace("Two", "a{char_of(code)}b")) == parse(commented)
+    }
+  }
+}
