@@ -90,7 +90,10 @@ and exits with 3, as it does when standard output is lost.
   player for one game refuses the whole script. Layout and comments don't count as contents.
 - A repeat gets a notice each time that it's in the script, but its status is printed once.
 - Names, roles, tables and keys are single words, and are compared exactly, so `Ann` isn't `ann`. No
-  word may have a control character.
+  word may have a control character, or a mark that changes the direction of text. A comment may have
+  such a mark.
+- A carriage return may end a script's last line with no line feed after it. Two at a line's end are
+  refused.
 - Only the ASCII comma and the lower-case `and` and `or` are refused in a request's names, even in
   quotes. A game, a transaction, a key or a value may have them.
 - A saved request with such a name can still be matched, canceled and called off. Sending it again is

@@ -99,7 +99,9 @@ can't be read or written, or the database is missing or damaged.
 ## Scripts
 
 A transaction runs from `begin NAME` to `commit`, and its name can be used once in a database. Words
-are quoted as in a shell, and `#` starts a comment.
+are quoted as in a shell, and `#` starts a comment. Lines end in LF or CRLF. The whole script is
+refused if it has any other control character or Unicode line break, even in a comment. But tabs are
+fine there, and between words.
 
 | Line | What it does |
 |-|-|

@@ -22,19 +22,30 @@ fn split_lines(script: [u8]) -> Deque<Line> {
     number += 1
     text = (raw.strip_suffix("\r") else raw).utf8()
       else fail SyntaxError { line: number, message: "the line isn't UTF-8" }
+
+    // An editor may show what follows one as a new line, even in a comment or between words.
+    if text.chars.any(c => c != '\t' and is_control(c)) { fail control_character(number) }
+
     words = shlex.split(text, skip_comments: true)
       else fail SyntaxError { line: number, message: "a quote or an escape isn't finished" }
     keyword = words.first() else continue
 
     // Reports print these words, so none may start a line or move the cursor.
     if words.any(word => word.chars.any(c => c.is_unsafe_to_print())) {
-      fail SyntaxError { line: number, message: "the line has a control character" }
+      fail control_character(number)
     }
 
     lines.push_back(Line { number, keyword, operands: copy words[1..] })
   }
 
   lines
+}
+
+// This counts Unicode's line and paragraph separators, but not the marks of right-to-left text.
+fn is_control(c: Char) -> Bool { Int(c) is 0..=0x1f | 0x7f..=0x9f | 0x2028 | 0x2029 }
+
+fn control_character(line: Int) -> SyntaxError {
+  SyntaxError { line, message: "the line has a control character" }
 }
 
 fn parse_transaction(first: Line, edit lines: Deque<Line>) -> Transaction {
