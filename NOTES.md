@@ -110,6 +110,8 @@ and exits with 3, as it does when standard output is lost.
   folder may be a link, but `head` and `journal` may not be symbolic links.
 - A write copies the whole journal, and so needs room for it, if a hard-linked copy shares that file
   or the last write was cut short. Later writes only add to it.
+- If the database's own folder is sticky and everyone can write to it (mode 1777), a write is denied
+  while its files have other hard links. Nothing changes, and clearing the sticky bit ends that.
 - A journal is also damaged if an event in it breaks rule 1, 2, 5 or 8, repeats an arrival, ends a
   transaction that isn't waiting, or calls off a team that's unknown or already called off. So making
   those rules stricter could refuse an existing database.

@@ -84,8 +84,8 @@ longer want.
 
 Commands may run at the same time. Each is saved whole or not at all, before it prints anything. If
 one is interrupted, run it again: a transaction that has already arrived is only reported, and so is
-a team that has already been called off. `submit` names each such transaction on standard error, in the
-script's order, so give each new payment a name of its own:
+a team that has already been called off. So give each new payment a name of its own. `submit` names the
+transactions that it skips on standard error, in the script's order:
 
     entangle: refund-ann had already arrived, and wasn't run again
 
@@ -94,7 +94,7 @@ the original is in use, copy `head` before `journal`.
 
 The exit code is 0 if the command was carried out, even if a transaction aborted. It's 1 for a
 refused script or cancel, or an unknown name, key or team, 2 for a wrong command line, and 3 if a file
-can't be read or written, or the database is missing or damaged.
+can't be read or written, a report or a notice is lost, or the database is missing or damaged.
 
 ## Scripts
 
