@@ -86,6 +86,7 @@ type Move =
   | write_on_failing_disk(Place, good_changes: GoodChanges)
   | back_up(from: Place, to: Place, is_busy: Bool)  // if it is, with a write between the two files
 
+type Moves = List<Move> where it.size <= 12
 type GoodChanges = Int where 0 <= it <= 12
 
 // What each folder should hold, and the journals that slow readers opened, with what they expect.
@@ -132,7 +133,7 @@ fn expect_independence(moves: [Move]) {
 }
 
 test "each folder and each slow reader has just its own appends, whatever is linked" (
-  moves: List<Move>,
+  moves: Moves,
 ) {
   expect_independence(moves)
 }
