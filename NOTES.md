@@ -1,11 +1,5 @@
 # Notes
 
-## Open questions about the spec
-
-What if `submit` skips a repeat, and standard error can't be written? The ticket keeps the exit code
-as it is, but also says that a command that succeeds names every repeat. For now it prints its report
-and exits with 3, as it does when standard output is lost.
-
 ## Rules that must always hold
 
 1. Everyone on my team plays at the same time, which I offered, and I get a role that I offered.
@@ -88,7 +82,8 @@ and exits with 3, as it does when standard output is lost.
   said once no partner is absent. If several sets of members are short of roles, one is named.
 - A syntax error, a name that's reused for different contents, or a second waiting request from one
   player for one game refuses the whole script. Layout and comments don't count as contents.
-- A repeat gets a notice each time that it's in the script, but its status is printed once.
+- A repeat gets a notice each time that it's in the script, but its status is printed once. If a
+  notice can't be written, `submit` prints its report and exits with 3.
 - Names, roles, tables and keys are single words, and are compared exactly, so `Ann` isn't `ann`. No
   word may have a control character, or a mark that changes the direction of text. A comment may have
   such a mark.
