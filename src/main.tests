@@ -66,6 +66,97 @@ fn complaint(exit_code: Int, message: Str) -> CommandResult {
   CommandResult { exit_code, stderr: "entangle: {message}\n" }
 }
 
+const week_of_requests = """
+  begin opening
+    set motto "Play on"
+    set credits/bob 0
+    set credits/ann 10
+  commit
+  begin ann-raid
+    add credits/ann -5
+    add credits/bob 5
+    request raid for ann
+      with bob
+      on 2027-01-11..2027-01-17 at 19:00
+      as tank healer
+  commit
+  begin bob-early
+    add credits/bob -5
+    check credits/bob >= 0
+    request raid for bob
+      with ann
+      on 2027-01-13 at 19:00
+      as tank
+  commit
+  begin bob-raid
+    request raid for bob
+      with ann
+      on 2027-01-13 at 19:00
+      as tank
+    add credits/bob -5
+    check credits/bob >= 0
+  commit
+  begin cy-chess
+    request chess for cy
+      with dee
+      on 2027-01-12 at 18:00
+      as white
+  commit
+  begin dee-chess
+    request chess for dee
+      with cy
+      on 2027-01-14 at 18:00
+      as white
+  commit
+  begin eve-chess
+    request chess for eve
+      with cy
+      on 2027-01-12 at 18:00
+      as black
+  commit
+
+  """
+
+test "a script is run from a file, and each command then reports on it" with scenarios {
+  with_machine(() => {
+    scenarios.write_file("week.txt", week_of_requests)
+
+    // Ann pays for Bob, which only works if his payment comes after his request.
+    expect output_of("submit week.txt") == """
+      opening: committed
+      ann-raid: committed on team 1, as healer at 2027-01-13T19:00
+      bob-early: aborted: credits/bob is -5, which isn't >= 0
+      bob-raid: committed on team 1, as tank at 2027-01-13T19:00
+      cy-chess: waiting
+        cy and dee have no free time in common
+        cy and dee need a role each, but offer only white
+      dee-chess: waiting
+        cy and dee have no free time in common
+        cy and dee need a role each, but offer only white
+      eve-chess: waiting
+        eve isn't asked for by cy or dee
+        cy, dee and eve have no free time in common
+        cy and dee need a role each, but offer only white
+
+      """
+    expect output_of("cancel dee-chess") == "dee-chess: canceled\n"
+    expect output_of("waiting") == """
+      cy-chess: waiting
+        no request for chess is waiting from dee
+      eve-chess: waiting
+        no request for chess is waiting from dee
+
+      """
+    expect output_of("status dee-chess bob-early")
+      == "dee-chess: canceled\nbob-early: aborted: credits/bob is -5, which isn't >= 0\n"
+    expect output_of("teams")
+      == "team 1 plays raid at 2027-01-13T19:00: ann as healer, bob as tank\n"
+    expect output_of("values credits/") == "credits/ann = 5\ncredits/bob = 0\n"
+    expect output_of("get motto") == "Play on\n"
+    expect run_command("elsewhere teams") == complaint(3, "there's no database in elsewhere")
+  })
+}
+
 test "later commands see what was committed, and why a transaction aborted" with scenarios {
   with_lounge(() => {
     expect submit_script(gift("small", 3) + gift("large", 8))
