@@ -24,22 +24,45 @@ fn gift(name: Str, amount: Int) -> Text {
     """
 }
 
-// Pays 5 credits, and offers 19:00 on the given days of January.
-fn sign_up(player: Str, partners: Str, days: (Int, Int), roles: Str) -> Text {
-  """
-    begin {player}-raid
-      add credits/{player} -5
-      check credits/{player} >= 0
-      request raid for {player}
-        with {partners}
-        on 2027-01-{days.0}..2027-01-{days.1} at 19:00
-        as {roles}
-      set plays/{player}/$time $role
-      add seats/$time 1
-    commit
+// A transaction with a request, which is named PLAYER-GAME unless it's given a name. If it has a
+// ticket, it pays that price before its request, and records its role and its seat after it.
+fn sign_up(
+  player: Str,
+  game: Str,
+  partners: Str,
+  roles: Str,
+  on: Str = "2027-01-13",
+  at: Str = "19:00",
+  lasting: Int? = none,
+  using: Str? = none,
+  ticket: Int? = none,
+  before: Str? = none,
+  after: Str? = none,
+  name: Str? = none,
+) -> Text {
+  lines: List<Text?> = [
+    "begin {name else "{player}-{game}"}",
+    ticket.map(price => "add credits/{player} {-price}\ncheck credits/{player} >= 0"),
+    before,
+    "request {game} for {player}\nwith {partners}\nas {roles}\non {on} at {at}",
+    lasting.map(minutes => "lasting {minutes}"),
+    using.map(tables => "using {tables}"),
+    ticket.map(_ => "set plays/{player}/$time $role\nadd seats/$time 1"),
+    after,
+    "commit\n",
+  ]
 
-    """
+  lines.filter_map(line => line).join("\n")
 }
+
+fn january(first: Int, last: Int) -> Text { "2027-01-{first}..2027-01-{last}" }
+
+// Ann forms a team with the first of Bob's sign-ups, and aborts with the second.
+const ann_raid = sign_up("ann", "raid", "bob", "tank", on: january(11, 15), ticket: 5)
+const bob_raid = sign_up("bob", "raid", "ann", "bard", on: january(13, 20), ticket: 5)
+
+const bob_falls_ill =
+  sign_up("bob", "raid", "ann", "bard", on: january(13, 20), ticket: 5, after: "abort ill")
 
 fn with_machine(scene: fn()) { scenarios.run(main, autostart: false, scene) }
 
@@ -173,9 +196,8 @@ test "later commands see what was committed, and why a transaction aborted" with
 test "a transaction waits at its request, with nothing written, until it's canceled"
     with scenarios {
   with_lounge(() => {
-    ann = sign_up("ann", "bob", (11, 15), "tank")
-    again = ann.replace("ann-raid", "again")
-    expect submit_script(ann).starts_with("ann-raid: waiting\n")
+    again = sign_up("ann", "raid", "bob", "tank", on: january(11, 15), ticket: 5, name: "again")
+    expect submit_script(ann_raid).starts_with("ann-raid: waiting\n")
     expect output_of("get credits/ann") == "10\n"
     expect run_command("db submit", input: again)
       == complaint(1, "ann is already waiting for raid, in ann-raid")
@@ -192,15 +214,15 @@ test "a transaction waits at its request, with nothing written, until it's cance
 
 test "a transaction that aborts before its request doesn't wait" with scenarios {
   with_lounge(() => {
-    expect submit_script(sign_up("cy", "ann", (11, 15), "tank"))
+    expect submit_script(sign_up("cy", "raid", "ann", "tank", on: january(11, 15), ticket: 5))
       == "cy-raid: aborted: credits/cy is -5, which isn't >= 0\n"
   })
 }
 
 test "partners commit together, each seeing the writes of those who came first" with scenarios {
   with_lounge(() => {
-    _ = submit_script(sign_up("ann", "bob", (11, 15), "tank healer"))
-    _ = submit_script(sign_up("bob", "ann", (13, 20), "tank"))
+    _ = submit_script(sign_up("ann", "raid", "bob", "tank healer", on: january(11, 15), ticket: 5))
+    _ = submit_script(sign_up("bob", "raid", "ann", "tank", on: january(13, 20), ticket: 5))
     expect output_of("status ann-raid bob-raid") == """
       ann-raid: committed on team 1, as healer at 2027-01-13T19:00
       bob-raid: committed on team 1, as tank at 2027-01-13T19:00
@@ -222,8 +244,12 @@ test "if either partner aborts after matching, neither one's writes commit" with
   with_lounge(() => {
     before = output_of("values")
     (culprit, partner) = each(("ann", "bob"), ("bob", "ann"))
-    both = sign_up("ann", "bob", (11, 15), "tank") + sign_up("bob", "ann", (11, 15), "bard")
-    _ = submit_script(both.replace("set plays/{culprit}/$time $role", "abort 'ill at $time'"))
+    both = [("ann", "bob", "tank"), ("bob", "ann", "bard")].map(((player, other, role)) => {
+      after = if player == culprit { "abort 'ill at $time'" } else { "" }
+      sign_up(player, "raid", other, role, on: january(11, 15), ticket: 5, after: after)
+    })
+
+    _ = submit_script(both.join(""))
     expect output_of("values") == before
     expect output_of("status {culprit}-raid {partner}-raid") == """
       {culprit}-raid: aborted: ill at 2027-01-11T19:00
@@ -235,16 +261,16 @@ test "if either partner aborts after matching, neither one's writes commit" with
 
 test "a partner who was already waiting is reported when the group aborts" with scenarios {
   with_lounge(() => {
-    _ = submit_script(sign_up("ann", "bob", (11, 15), "tank"))
-    bob = sign_up("bob", "ann", (11, 15), "bard").replace("add seats/$time 1", "abort ill")
-    expect submit_script(bob) == "ann-raid: aborted with bob-raid: ill\nbob-raid: aborted: ill\n"
+    _ = submit_script(ann_raid)
+    expect submit_script(bob_falls_ill)
+      == "ann-raid: aborted with bob-raid: ill\nbob-raid: aborted: ill\n"
   })
 }
 
 test "credits that were spent during the wait aren't spent again" with scenarios {
   with_lounge(() => {
-    _ = submit_script(sign_up("ann", "bob", (11, 15), "tank") + gift("spend", 8))
-    _ = submit_script(sign_up("bob", "ann", (11, 15), "bard"))
+    _ = submit_script(ann_raid + gift("spend", 8))
+    _ = submit_script(sign_up("bob", "raid", "ann", "bard", on: january(11, 15), ticket: 5))
     expect output_of("status ann-raid")
       == "ann-raid: aborted: credits/ann is -3, which isn't >= 0\n"
     expect output_of("values credits") == "credits/ann = 2\ncredits/bob = 18\n"
@@ -253,13 +279,15 @@ test "credits that were spent during the wait aren't spent again" with scenarios
 
 test "the last friend to arrive forms the team, and everyone is told" with scenarios {
   with_lounge(() => {
-    expect submit_script(sign_up("ann", "bob cy", (11, 15), "tank healer"))
-      == "ann-raid: waiting\n  no request for raid is waiting from bob or cy\n"
-    expect submit_script(sign_up("bob", "ann", (12, 20), "tank"))
+    expect submit_script(
+      sign_up("ann", "raid", "bob cy", "tank healer", on: january(11, 15), ticket: 5)
+    ) == "ann-raid: waiting\n  no request for raid is waiting from bob or cy\n"
+    expect submit_script(sign_up("bob", "raid", "ann", "tank", on: january(12, 20), ticket: 5))
       == "bob-raid: waiting\n  no request for raid is waiting from cy\n"
     expect output_of("teams") == ""
 
-    expect submit_script(sign_up("cy", "bob", (14, 20), "bard").replace("-5", "0")) == """
+    cy = sign_up("cy", "raid", "bob", "bard", on: january(14, 20), ticket: 0)
+    expect submit_script(cy) == """
       ann-raid: committed on team 1, as healer at 2027-01-14T19:00
       bob-raid: committed on team 1, as tank at 2027-01-14T19:00
       cy-raid: committed on team 1, as bard at 2027-01-14T19:00
@@ -273,10 +301,12 @@ test "the last friend to arrive forms the team, and everyone is told" with scena
 
 test "a waiting transaction says which of its conditions are unmet" with scenarios {
   with_lounge(() => {
-    script = sign_up("ann", "bob", (11, 12), "tank")
-      + sign_up("bob", "ann", (13, 14), "tank")
-      + sign_up("cy", "ann", (11, 14), "bard")
-    _ = submit_script(script.replace("-5", "0"))
+    _ = submit_script(
+      sign_up("ann", "raid", "bob", "tank", on: january(11, 12), ticket: 0)
+        + sign_up("bob", "raid", "ann", "tank", on: january(13, 14), ticket: 0)
+        + sign_up("cy", "raid", "ann", "bard", on: january(11, 14), ticket: 0)
+    )
+
     expect output_of("waiting") == """
       ann-raid: waiting
         ann and bob have no free time in common
@@ -295,9 +325,15 @@ test "a waiting transaction says which of its conditions are unmet" with scenari
 
 test "a player isn't given a second team at the same time" with scenarios {
   with_lounge(() => {
-    raid = sign_up("ann", "bob", (11, 12), "tank") + sign_up("bob", "ann", (11, 12), "bard")
-    _ = submit_script(sign_up("ann", "cy", (11, 12), "white").replace("raid", "chess"))
-    _ = submit_script(raid + raid.replace("raid", "quest"))
+    days = january(11, 12)
+    _ = submit_script(sign_up("ann", "chess", "cy", "white", on: days, ticket: 5))
+    _ = submit_script(
+      sign_up("ann", "raid", "bob", "tank", on: days, ticket: 5)
+        + sign_up("bob", "raid", "ann", "bard", on: days, ticket: 5)
+        + sign_up("ann", "quest", "bob", "tank", on: days, ticket: 5)
+        + sign_up("bob", "quest", "ann", "bard", on: days, ticket: 5)
+    )
+
     expect output_of("teams") == """
       team 1 plays raid at 2027-01-11T19:00: ann as tank, bob as bard
       team 2 plays quest at 2027-01-12T19:00: ann as tank, bob as bard
@@ -410,30 +446,23 @@ test "a reader beside the first writer sees all of its work or none" with scenar
 
 const whole_state: List<Text> = ["db status", "db teams", "db values"]
 
-// Ann is waiting for Bob, whose script is passed to the scene.
-fn with_ann_waiting(scene: fn(Text)) {
+fn with_ann_waiting(scene: fn()) {
   with_lounge(() => {
-    _ = submit_script(sign_up("ann", "bob", (11, 15), "tank"))
-    scene(sign_up("bob", "ann", (13, 20), "bard"))
+    _ = submit_script(ann_raid)
+    scene()
   })
 }
 
 test "whatever fails, a group commits whole or goes on waiting" with scenarios {
-  with_ann_waiting(bob => check_all_or_nothing("db submit", bob, reads: whole_state))
+  with_ann_waiting(() => check_all_or_nothing("db submit", bob_raid, reads: whole_state))
 }
 
 test "whatever fails, a group aborts whole or goes on waiting" with scenarios {
-  with_ann_waiting(bob => {
-    check_all_or_nothing(
-      "db submit",
-      bob.replace("add seats/$time 1", "abort ill"),
-      reads: whole_state,
-    )
-  })
+  with_ann_waiting(() => check_all_or_nothing("db submit", bob_falls_ill, reads: whole_state))
 }
 
 test "whatever fails, a request is canceled or goes on waiting" with scenarios {
-  with_ann_waiting(_ => check_all_or_nothing("db cancel ann-raid", reads: whole_state))
+  with_ann_waiting(() => check_all_or_nothing("db cancel ann-raid", reads: whole_state))
 }
 
 test "two friends who sign up at once find each other" with scenarios {
@@ -442,47 +471,34 @@ test "two friends who sign up at once find each other" with scenarios {
       "db submit",
       "db submit",
       reads: whole_state,
-      first_input: sign_up("ann", "bob", (11, 15), "tank bard"),
-      second_input: sign_up("bob", "ann", (13, 20), "tank bard"),
+      first_input: sign_up("ann", "raid", "bob", "tank bard", on: january(11, 15), ticket: 5),
+      second_input: sign_up("bob", "raid", "ann", "tank bard", on: january(13, 20), ticket: 5),
     )
   )
 }
 
 test "a cancel beside the last friend's arrival either wins or is refused" with scenarios {
-  with_ann_waiting(bob => if each(true, false) {
-    check_concurrent("db submit", "db cancel ann-raid", reads: whole_state, first_input: bob)
+  with_ann_waiting(() => if each(true, false) {
+    check_concurrent("db submit", "db cancel ann-raid", reads: whole_state, first_input: bob_raid)
   } else {
-    check_concurrent("db cancel ann-raid", "db submit", reads: whole_state, second_input: bob)
+    check_concurrent("db cancel ann-raid", "db submit", reads: whole_state, second_input: bob_raid)
   })
 }
 
 // ## Lengths and tables
 
-// The terms are lines of the request, or steps after it, with "; " between them.
-fn ask(player: Str, game: Str, partners: Str, role: Str, terms: Str) -> Text {
-  """
-    begin {player}-{game}
-      request {game} for {player}
-        with {partners}
-        as {role}
-        {terms.replace("; ", "\n")}
-    commit
-
-    """
-}
-
 test "a team's members are busy for the longest length that any of them gave" with scenarios {
   with_machine(() => {
-    script = ask("ann", "raid", "bob", "tank", "on 2027-01-13 at 19:00; lasting 120")
-      + ask("bob", "raid", "ann", "healer", "on 2027-01-13 at 19:00; lasting 180")
-      + ask("ann", "chess", "cy", "white", "on 2027-01-13 at 18:01 19:01 21:59 22:00; lasting 60")
-      + ask("cy", "chess", "ann", "black", "on 2027-01-13 at 18:01 19:01 21:59 22:00")
-      + ask("bob", "darts", "dee", "first", "on 2027-01-13 at 21:59 22:00")
-      + ask("dee", "darts", "bob", "second", "on 2027-01-13 at 21:59 22:00")
-      + ask("dee", "go", "eve", "black", "on 2027-01-13 at 21:01 21:30 22:01; lasting 60")
-      + ask("eve", "go", "dee", "white", "on 2027-01-13 at 21:01 21:30 22:01")
-      + ask("bob", "pool", "eve", "spots", "on 2027-01-13 at 18:00 18:30; lasting 60")
-      + ask("eve", "pool", "bob", "stripes", "on 2027-01-13 at 18:00 18:30")
+    script = sign_up("ann", "raid", "bob", "tank", lasting: 120)
+      + sign_up("bob", "raid", "ann", "healer", lasting: 180)
+      + sign_up("ann", "chess", "cy", "white", at: "18:01 19:01 21:59 22:00", lasting: 60)
+      + sign_up("cy", "chess", "ann", "black", at: "18:01 19:01 21:59 22:00")
+      + sign_up("bob", "darts", "dee", "first", at: "21:59 22:00")
+      + sign_up("dee", "darts", "bob", "second", at: "21:59 22:00")
+      + sign_up("dee", "go", "eve", "black", at: "21:01 21:30 22:01", lasting: 60)
+      + sign_up("eve", "go", "dee", "white", at: "21:01 21:30 22:01")
+      + sign_up("bob", "pool", "eve", "spots", at: "18:00 18:30", lasting: 60)
+      + sign_up("eve", "pool", "bob", "stripes", at: "18:00 18:30")
     expect submit_script(script) == """
       ann-raid: committed on team 1, as tank at 2027-01-13T19:00 until 22:00
       bob-raid: committed on team 1, as healer at 2027-01-13T19:00 until 22:00
@@ -497,36 +513,32 @@ test "a team's members are busy for the longest length that any of them gave" wi
 
       """
 
-    longer = ask("ann", "raid", "bob", "tank", "on 2027-01-13 at 19:00; lasting 180")
+    longer = sign_up("ann", "raid", "bob", "tank", lasting: 180)
     expect run_command("db submit", input: longer)
       == complaint(1, "ann-raid is already the name of a different transaction")
   })
 }
 
-const week_at_seven = "on 2027-01-13..2027-01-17 at 19:00"
+const all_week = january(13, 17)
 
 // Both tables are taken at 19:00 on the 13th, and `big` is the first to be free again.
 fn with_busy_evening(scene: fn()) {
-  thrice = "on 2027-01-13 at 19:00 20:59 21:00"
+  (thrice, sign) = ("19:00 20:59 21:00", "set sign/$table/$time $role")
   with_machine(() => {
-    script = ask(
+    script = sign_up(
       "ann",
       "raid",
       "bob",
       "tank",
-      "using corner big small; {week_at_seven}; lasting 120",
+      on: all_week,
+      lasting: 120,
+      using: "corner big small",
     )
-      + ask("bob", "raid", "ann", "healer", "using small big; {week_at_seven}")
-      + ask("cy", "poker", "dee", "dealer", "using big small; {week_at_seven}; lasting 300")
-      + ask("dee", "poker", "cy", "player", week_at_seven)
-      + ask("eve", "chess", "fay", "white", thrice)
-      + ask(
-        "fay",
-        "chess",
-        "eve",
-        "black",
-        "using small big; {thrice}; set sign/$table/$time $role",
-      )
+      + sign_up("bob", "raid", "ann", "healer", on: all_week, using: "small big")
+      + sign_up("cy", "poker", "dee", "dealer", on: all_week, lasting: 300, using: "big small")
+      + sign_up("dee", "poker", "cy", "player", on: all_week)
+      + sign_up("eve", "chess", "fay", "white", at: thrice)
+      + sign_up("fay", "chess", "eve", "black", at: thrice, using: "small big", after: sign)
       + "begin audit\ncheck sign/big/2027-01-13T21:00 is black\ncommit"
     expect submit_script(script) == """
       ann-raid: committed on team 1, as tank at 2027-01-13T19:00 until 21:00 on big
@@ -544,15 +556,15 @@ fn with_busy_evening(scene: fn()) {
 
 test "a day's sheet has each team that plays in it, by start and then by number" with scenarios {
   with_busy_evening(() => {
-    night = "on 2027-01-14 at 00:00 01:29 01:30"
-    script = ask("gus", "go", "hal", "black", "using big; on 2027-01-14 at 12:00; lasting 30")
-      + ask("hal", "go", "gus", "white", "on 2027-01-14 at 12:00")
-      + ask("ann", "siege", "bob", "tank", "using big; on 2027-01-13 at 23:00; lasting 150")
-      + ask("bob", "siege", "ann", "healer", "on 2027-01-13 at 23:00")
-      + ask("cy", "darts", "dee", "first", "using big; {night}; lasting 45")
-      + ask("dee", "darts", "cy", "second", night)
-      + ask("eve", "pool", "fay", "spots", "on 2027-01-14 at 12:00")
-      + ask("fay", "pool", "eve", "stripes", "on 2027-01-14 at 12:00")
+    (day, night) = ("2027-01-14", "00:00 01:29 01:30")
+    script = sign_up("gus", "go", "hal", "black", on: day, at: "12:00", lasting: 30, using: "big")
+      + sign_up("hal", "go", "gus", "white", on: day, at: "12:00")
+      + sign_up("ann", "siege", "bob", "tank", at: "23:00", lasting: 150, using: "big")
+      + sign_up("bob", "siege", "ann", "healer", at: "23:00")
+      + sign_up("cy", "darts", "dee", "first", on: day, at: night, lasting: 45, using: "big")
+      + sign_up("dee", "darts", "cy", "second", on: day, at: night)
+      + sign_up("eve", "pool", "fay", "spots", on: day, at: "12:00")
+      + sign_up("fay", "pool", "eve", "stripes", on: day, at: "12:00")
     expect submit_script(script) == """
       gus-go: committed on team 4, as black at 2027-01-14T12:00 until 12:30 on big
       hal-go: committed on team 4, as white at 2027-01-14T12:00 until 12:30 on big
@@ -591,14 +603,14 @@ test "a bad date is a wrong command line, whether or not there's a database" wit
 
 test "a group waits if its members share no table, or none is free when they are" with scenarios {
   with_busy_evening(() => {
-    twice = "on 2027-01-13 at 18:01 20:00"
-    script = ask("gus", "bridge", "hal ivy", "north", "using big; on 2027-01-13 at 20:00")
-      + ask("hal", "bridge", "gus", "south", "on 2027-01-13 at 20:00")
-      + ask("ivy", "bridge", "gus jo", "east", "using corner; on 2027-01-13 at 20:00")
-      + ask("jo", "rummy", "kit", "dealer", "using small corner big; {twice}; lasting 60")
-      + ask("kit", "rummy", "jo", "player", "using big small; {twice}")
-      + ask("ann", "snap", "lee", "left", "using big; on 2027-01-13 at 18:30; lasting 31")
-      + ask("lee", "snap", "ann", "right", "on 2027-01-13 at 18:30")
+    twice = "18:01 20:00"
+    script = sign_up("gus", "bridge", "hal ivy", "north", at: "20:00", using: "big")
+      + sign_up("hal", "bridge", "gus", "south", at: "20:00")
+      + sign_up("ivy", "bridge", "gus jo", "east", at: "20:00", using: "corner")
+      + sign_up("jo", "rummy", "kit", "dealer", at: twice, lasting: 60, using: "small corner big")
+      + sign_up("kit", "rummy", "jo", "player", at: twice, using: "big small")
+      + sign_up("ann", "snap", "lee", "left", at: "18:30", lasting: 31, using: "big")
+      + sign_up("lee", "snap", "ann", "right", at: "18:30")
     expect submit_script(script) == """
       gus-bridge: waiting
         no request for bridge is waiting from jo
@@ -624,10 +636,10 @@ test "a group waits if its members share no table, or none is free when they are
 
 test "a group that aborts holds neither its table nor its members" with scenarios {
   with_machine(() => {
-    script = ask("ann", "raid", "bob", "tank", "using big; on 2027-01-13 at 19:00; lasting 1440")
-      + ask("bob", "raid", "ann", "healer", "on 2027-01-13 at 19:00; abort ill")
-      + ask("ann", "chess", "cy", "white", "using big; on 2027-01-13 at 19:00; lasting 1440")
-      + ask("cy", "chess", "ann", "black", "on 2027-01-13 at 19:00; lasting 1")
+    script = sign_up("ann", "raid", "bob", "tank", lasting: 1440, using: "big")
+      + sign_up("bob", "raid", "ann", "healer", after: "abort ill")
+      + sign_up("ann", "chess", "cy", "white", lasting: 1440, using: "big")
+      + sign_up("cy", "chess", "ann", "black", lasting: 1)
     expect submit_script(script) == """
       ann-raid: aborted with bob-raid: ill
       bob-raid: aborted: ill
@@ -640,27 +652,26 @@ test "a group that aborts holds neither its table nor its members" with scenario
 
 test "only a member who named tables may use $table" with scenarios {
   with_machine(() => {
-    script = ask("ann", "raid", "bob", "tank", "using big; on 2027-01-13 at 19:00") + ask(
-      "bob",
-      "raid",
-      "ann",
-      "healer",
-      "on 2027-01-13 at 19:00; lasting 60; set sign/$table bob",
-    )
+    script = sign_up("ann", "raid", "bob", "tank", using: "big")
+      + sign_up("bob", "raid", "ann", "healer", lasting: 60, after: "set sign/$table bob")
     expect run_command("db submit", input: script)
       == complaint(1, "line 14: $table only has a value after a request with `using`")
   })
 }
 
 test "two groups that want one table at once get it in turn" with scenarios {
-  terms = "using big; {week_at_seven}; lasting 90"
+  requests = [("ann", "bob"), ("cy", "dee")].map(((one, other)) => {
+    sign_up(one, "go", other, "a", on: all_week, lasting: 90, using: "big")
+      + sign_up(other, "go", one, "b", on: all_week, lasting: 90, using: "big")
+  })
+
   with_lounge(
     () => check_concurrent(
       "db submit",
       "db submit",
       reads: whole_state,
-      first_input: ask("ann", "go", "bob", "a", terms) + ask("bob", "go", "ann", "b", terms),
-      second_input: ask("cy", "go", "dee", "a", terms) + ask("dee", "go", "cy", "b", terms),
+      first_input: requests[0],
+      second_input: requests[1],
     )
   )
 }
@@ -668,10 +679,10 @@ test "two groups that want one table at once get it in turn" with scenarios {
 test "a request that the first release wrote is matched with one that has a table" with scenarios {
   with_machine(() => {
     for (name, contents) in golden { scenarios.write_file("db/{name}", contents) }
+    day = "2027-02-01"
     _ = submit_script(
-      ask("dee", "raid", "cy", "tank", "on 2027-02-01 at 09:00; lasting 45")
-          .replace("dee-raid", "again")
-        + ask("eve", "raid", "cy", "healer", "on 2027-02-01 at 09:00; using big")
+      sign_up("dee", "raid", "cy", "tank", on: day, at: "09:00", lasting: 45, name: "again")
+        + sign_up("eve", "raid", "cy", "healer", on: day, at: "09:00", using: "big")
     )
 
     expect output_of("teams") == """
@@ -685,8 +696,10 @@ test "a request that the first release wrote is matched with one that has a tabl
 test "a team may play from the calendar's first minute, or past its last" with scenarios {
   (day, start) = each(("0000-01-01", "00:00"), ("9999-12-31", "23:59"))
   with_machine(() => {
-    terms = "on {day} at {start}; lasting 1440"
-    _ = submit_script(ask("ann", "go", "bob", "a", terms) + ask("bob", "go", "ann", "b", terms))
+    _ = submit_script(
+      sign_up("ann", "go", "bob", "a", on: day, at: start, lasting: 1440)
+        + sign_up("bob", "go", "ann", "b", on: day, at: start, lasting: 1440)
+    )
     sheet = "team 1 plays go at {day}T{start} until {start}: ann as a, bob as b\n"
     expect output_of("teams") == sheet
     expect output_of("schedule {day}") == sheet
@@ -695,19 +708,8 @@ test "a team may play from the calendar's first minute, or past its last" with s
 
 // ## Calling off a team
 
-// Two players who name each other, on the 13th. Only the first has the other terms.
-fn pair(game: Str, players: (Str, Str), roles: (Str, Str), starts: Str, terms: Str = "") -> Text {
-  ask(players.0, game, players.1, roles.0, "on 2027-01-13 at {starts}; {terms}")
-    + ask(players.1, game, players.0, roles.1, "on 2027-01-13 at {starts}")
-}
-
-const paid_raid = ask(
-  "ann",
-  "raid",
-  "bob",
-  "tank",
-  "on 2027-01-13 at 19:00; lasting 180; using big",
-).replace("request", "add credits/ann -5\nrequest")
+const big_raid =
+  sign_up("ann", "raid", "bob", "tank", lasting: 180, using: "big", before: "add credits/ann -5")
 
 const raid_called_off = """
   ann-raid: called off, was on team 1, as tank at 2027-01-13T19:00 until 22:00 on big
@@ -719,10 +721,12 @@ const raid_called_off = """
 fn with_three_teams(scene: fn()) {
   with_machine(() => {
     script = "begin opening\nset credits/ann 20\ncommit\n"
-      + paid_raid
-      + ask("bob", "raid", "ann", "healer", "on 2027-01-13 at 19:00")
-      + pair("chess", ("ann", "cy"), ("white", "black"), "22:00", "lasting 60; using big")
-      + pair("darts", ("bob", "dee"), ("first", "second"), "18:59")
+      + big_raid
+      + sign_up("bob", "raid", "ann", "healer")
+      + sign_up("ann", "chess", "cy", "white", at: "22:00", lasting: 60, using: "big")
+      + sign_up("cy", "chess", "ann", "black", at: "22:00")
+      + sign_up("bob", "darts", "dee", "first", at: "18:59")
+      + sign_up("dee", "darts", "bob", "second", at: "18:59")
     expect submit_script(script) == """
       opening: committed
       ann-raid: committed on team 1, as tank at 2027-01-13T19:00 until 22:00 on big
@@ -740,15 +744,11 @@ fn with_three_teams(scene: fn()) {
 test "calling off a team frees just what it held, and only once" with scenarios {
   with_three_teams(() => {
     expect output_of("call-off 1") == raid_called_off
-    script = paid_raid
-      + pair(
-        "poker",
-        ("bob", "eve"),
-        ("dealer", "player"),
-        "18:59 19:00",
-        "lasting 90; using big small",
-      )
-      + pair("go", ("fay", "gus"), ("black", "white"), "21:01 22:00 23:00", "lasting 60; using big")
+    script = big_raid
+      + sign_up("bob", "poker", "eve", "dealer", at: "18:59 19:00", lasting: 90, using: "big small")
+      + sign_up("eve", "poker", "bob", "player", at: "18:59 19:00")
+      + sign_up("fay", "go", "gus", "black", at: "21:01 22:00 23:00", lasting: 60, using: "big")
+      + sign_up("gus", "go", "fay", "white", at: "21:01 22:00 23:00")
       + "begin ann-refund\ncheck credits/ann == 15\nadd credits/ann 5\ncommit"
     expect output_of("submit", script, repeats: ["ann-raid"]) == """
       ann-raid: called off, was on team 1, as tank at 2027-01-13T19:00 until 22:00 on big
@@ -761,8 +761,8 @@ test "calling off a team frees just what it held, and only once" with scenarios 
       """
 
     expect output_of("call-off 1") == raid_called_off
-    pool =
-      pair("pool", ("ann", "dee"), ("spots", "stripes"), "19:00 20:30", "lasting 90; using big")
+    pool = sign_up("ann", "pool", "dee", "spots", at: "19:00 20:30", lasting: 90, using: "big")
+      + sign_up("dee", "pool", "ann", "stripes", at: "19:00 20:30")
     expect submit_script(pool) == """
       ann-pool: committed on team 6, as spots at 2027-01-13T20:30 until 22:00 on big
       dee-pool: committed on team 6, as stripes at 2027-01-13T20:30 until 22:00 on big
@@ -797,9 +797,12 @@ test "a group that was waiting for a called-off team's table or player plays at 
     with scenarios {
   with_three_teams(() => {
     _ = submit_script(
-      pair("go", ("fay", "gus"), ("black", "white"), "20:00", "using big")
-        + pair("snap", ("bob", "hal"), ("left", "right"), "21:59")
-        + pair("pool", ("ann", "ivy"), ("spots", "stripes"), "21:59", "lasting 2")
+      sign_up("fay", "go", "gus", "black", at: "20:00", using: "big")
+        + sign_up("gus", "go", "fay", "white", at: "20:00")
+        + sign_up("bob", "snap", "hal", "left", at: "21:59")
+        + sign_up("hal", "snap", "bob", "right", at: "21:59")
+        + sign_up("ann", "pool", "ivy", "spots", at: "21:59", lasting: 2)
+        + sign_up("ivy", "pool", "ann", "stripes", at: "21:59")
     )
 
     expect output_of("call-off 1")
@@ -842,7 +845,10 @@ test "a team that the first release wrote can be called off" with scenarios {
 
       """
     expect output_of("values") == before
-    _ = submit_script(pair("go", ("ann", "bob"), ("black", "white"), "20:30"))
+    _ = submit_script(
+      sign_up("ann", "go", "bob", "black", at: "20:30")
+        + sign_up("bob", "go", "ann", "white", at: "20:30")
+    )
     expect output_of("teams") == "team 2 plays go at 2027-01-13T20:30: ann as black, bob as white\n"
   })
 }
@@ -875,7 +881,11 @@ test "a call-off beside another command acts as if one ran after the other" with
     ("db call-off 2", ""),
     ("db cancel fay-go", ""),
     ("db status", ""),
-    ("db submit", pair("snap", ("ann", "cy"), ("left", "right"), "19:00 23:00", "using big")),
+    (
+      "db submit",
+      sign_up("ann", "snap", "cy", "left", at: "19:00 23:00", using: "big")
+        + sign_up("cy", "snap", "ann", "right", at: "19:00 23:00"),
+    ),
   )
 
   with_table_wanted(() => if each(true, false) {
@@ -937,16 +947,12 @@ fn state_of(folder: Str) -> List<CommandResult> {
 }
 
 test "each command works wholly on one database, whenever another takes its name" with scenarios {
-  (command, input) = each(
-    ("submit", sign_up("bob", "ann", (13, 20), "bard")),
-    ("cancel ann-raid", ""),
-    ("status", ""),
-  )
+  (command, input) = each(("submit", bob_raid), ("cancel ann-raid", ""), ("status", ""))
 
   (is_linked, operation) = (each(false, true), each(1..=40))
   with_machine(() => {
     // Each has a twin, which shows what the command does when it's left alone.
-    script = "{setup}\n{sign_up("ann", "bob", (11, 15), "tank")}"
+    script = "{setup}\n{ann_raid}"
     for folder in ["one", "one-twin"] { _ = run_command("{folder} submit", input: script) }
     for folder in ["two", "two-twin"] {
       _ = run_command("{folder} submit", input: script.replace("Play on", "Spring") + gift("a", 1))
@@ -979,11 +985,11 @@ test "each command works wholly on one database, whenever another takes its name
 // ## A power cut after a report
 
 test "a team that was listed after its submit was killed survives a power cut" with scenarios {
-  with_ann_waiting(bob => {
+  with_ann_waiting(() => {
     _ = sim.pause_at_file_operation(
       each(1..=60),
       1m,
-      () => run_command("db submit", input: bob),
+      () => run_command("db submit", input: bob_raid),
       writer => sim.kill(writer),
     )
 
@@ -995,12 +1001,9 @@ test "a team that was listed after its submit was killed survives a power cut" w
 
 test "no answer is taken back by a power cut, whenever the last writer was killed" with scenarios {
   (question, operation) = (each("status", "values", "cancel ann-raid"), each(1..=45))
-  with_ann_waiting(bob => {
-    (command, input) = each(
-      ("submit", bob),
-      ("submit", bob.replace("add seats/$time 1", "abort ill")),
-      ("cancel ann-raid", ""),
-    )
+  with_ann_waiting(() => {
+    (command, input) =
+      each(("submit", bob_raid), ("submit", bob_falls_ill), ("cancel ann-raid", ""))
 
     (_, killed) = sim.pause_at_file_operation(
       operation,
@@ -1067,7 +1070,10 @@ fn link_copy(from: Str, to: Str) {
 test "calling off a team in a hard-linked copy leaves the original's new team" with scenarios {
   with_three_teams(() => {
     link_copy("db", "copy")
-    _ = submit_script(pair("go", ("fay", "gus"), ("black", "white"), "12:00"))
+    _ = submit_script(
+      sign_up("fay", "go", "gus", "black", at: "12:00")
+        + sign_up("gus", "go", "fay", "white", at: "12:00")
+    )
     teams = output_of("teams")
     expect teams.lines().size == 4
     expect run_command("copy call-off 1") == CommandResult { stdout: raid_called_off }
@@ -1153,7 +1159,9 @@ test "a write to an older linked copy, and then a power cut, take nothing from t
 
 test "a comma after a table's name doesn't book it a second time" with scenarios {
   with_three_teams(() => {
-    script = gift("fee", 1) + pair("go", ("ida", "jo"), ("a", "b"), "19:00", "using big, corner")
+    script = gift("fee", 1)
+      + sign_up("ida", "go", "jo", "a", using: "big, corner")
+      + sign_up("jo", "go", "ida", "b")
     expect run_command("db submit", input: script)
       == complaint(1, "line 11: `big,` can't be a name, so separate names with spaces alone")
     expect run_command("db status fee") == complaint(1, "no transaction is named fee")
@@ -1180,16 +1188,16 @@ test "such names that an earlier release took can still be canceled and called o
 
 test "a call-off reports the groups that it commits and aborts, but only once" with scenarios {
   with_machine(() => {
-    broke = "on 2027-01-13 at 20:00; add credits/fay -5; check credits/fay >= 0"
+    broke = "add credits/fay -5\ncheck credits/fay >= 0"
     _ = submit_script(
-      paid_raid
-        + ask("bob", "raid", "ann", "healer", "on 2027-01-13 at 19:00")
-        + ask("cy", "chess", "dee", "white", "on 2027-01-13 at 19:00; lasting 60; using big")
-          .replace("commit", "add owes/cy 5\ncommit")
-        + ask("eve", "go", "fay", "black", "on 2027-01-13 at 20:00; using big")
-        + ask("fay", "go", "eve", "white", broke)
-        + pair("pool", ("gus", "hal"), ("spots", "stripes"), "19:30", "using big")
-        + ask("dee", "chess", "cy", "black", "on 2027-01-13 at 19:00")
+      big_raid
+        + sign_up("bob", "raid", "ann", "healer")
+        + sign_up("cy", "chess", "dee", "white", lasting: 60, using: "big", after: "add owes/cy 5")
+        + sign_up("eve", "go", "fay", "black", at: "20:00", using: "big")
+        + sign_up("fay", "go", "eve", "white", at: "20:00", after: broke)
+        + sign_up("gus", "pool", "hal", "spots", at: "19:30", using: "big")
+        + sign_up("hal", "pool", "gus", "stripes", at: "19:30")
+        + sign_up("dee", "chess", "cy", "black")
     )
 
     expect output_of("call-off 1") == raid_called_off + """
@@ -1236,8 +1244,8 @@ test "a second refund under one name says that it wasn't run" with scenarios {
 const repeatable: List<Text> = [
   gift("small", 1),
   gift("large", 99),
-  sign_up("ann", "bob", (11, 15), "tank"),
-  sign_up("bob", "ann", (11, 15), "bard"),
+  ann_raid,
+  sign_up("bob", "raid", "ann", "bard", on: january(11, 15), ticket: 5),
   "begin '\"é\\{"long".repeat(500)}'\ncommit\n",
 ]
 
@@ -1275,7 +1283,7 @@ test "a stray carriage return doesn't hide a check, a table or a whole script" w
   (script, line) = each(
     ("begin fee\n  add n -5 # fee\r  check n >= 0\ncommit\n", 2),
     ("# Fees.\rbegin fee\radd n -5\rcommit\r", 1),
-    (ask("ann", "raid", "bob", "tank\rusing big", week_at_seven), 4),
+    (sign_up("ann", "raid", "bob", "tank\rusing big", on: all_week), 4),
   )
 
   with_lounge(() => {
@@ -1293,8 +1301,8 @@ test "CRLF, tabs, and commas that aren't in a request's names are all still read
     \tset note,1 "big, or corner"
     \tset word or
     commit
-    {ask("ida", "darts,501", "Or", "orc", "{week_at_seven}; using big corner # big, or corner")}
-    {ask("Or", "darts,501", "ida", "bandit", week_at_seven)}
+    {sign_up("ida", "darts,501", "Or", "orc", on: all_week, using: "big corner # big, or corner")}
+    {sign_up("Or", "darts,501", "ida", "bandit", on: all_week)}
     """
   with_three_teams(() => {
     expect submit_script(script.replace("\n", "\r\n")) == """
