@@ -3,91 +3,15 @@ import file_details
 import io
 import sim
 import server/scenarios { CommandResult, check_all_or_nothing, check_concurrent, run_command }
+import ./commands/lounge {
+  already_arrived, complaint, output_of, submit_script, whole_state, with_ann_waiting, with_lounge,
+  with_machine, with_three_teams,
+}
+import ./commands/scripts {
+  all_week, ann_raid, big_raid, bob_falls_ill, bob_raid, gift, january, raid_called_off, setup,
+  sign_up,
+}
 import ./model
-
-const setup = """
-  begin setup
-    set credits/ann 10
-    set credits/bob 10
-    set motto "Play on"
-  commit
-  """
-
-fn gift(name: Str, amount: Int) -> Text {
-  """
-    begin {name}
-      add credits/bob {amount}
-      add credits/ann {-amount}
-      check credits/ann >= 0
-    commit
-
-    """
-}
-
-// A transaction with a request, which is named PLAYER-GAME unless it's given a name. If it has a
-// ticket, it pays that price before its request, and records its role and its seat after it.
-fn sign_up(
-  player: Str,
-  game: Str,
-  partners: Str,
-  roles: Str,
-  on: Str = "2027-01-13",
-  at: Str = "19:00",
-  lasting: Int? = none,
-  using: Str? = none,
-  ticket: Int? = none,
-  before: Str? = none,
-  after: Str? = none,
-  name: Str? = none,
-) -> Text {
-  lines: List<Text?> = [
-    "begin {name else "{player}-{game}"}",
-    ticket.map(price => "add credits/{player} {-price}\ncheck credits/{player} >= 0"),
-    before,
-    "request {game} for {player}\nwith {partners}\nas {roles}\non {on} at {at}",
-    lasting.map(minutes => "lasting {minutes}"),
-    using.map(tables => "using {tables}"),
-    ticket.map(_ => "set plays/{player}/$time $role\nadd seats/$time 1"),
-    after,
-    "commit\n",
-  ]
-
-  lines.filter_map(line => line).join("\n")
-}
-
-fn january(first: Int, last: Int) -> Text { "2027-01-{first}..2027-01-{last}" }
-
-// Ann forms a team with the first of Bob's sign-ups, and aborts with the second.
-const ann_raid = sign_up("ann", "raid", "bob", "tank", on: january(11, 15), ticket: 5)
-const bob_raid = sign_up("bob", "raid", "ann", "bard", on: january(13, 20), ticket: 5)
-
-const bob_falls_ill =
-  sign_up("bob", "raid", "ann", "bard", on: january(13, 20), ticket: 5, after: "abort ill")
-
-fn with_machine(scene: fn()) { scenarios.run(main, autostart: false, scene) }
-
-fn with_lounge(scene: fn()) {
-  with_machine(() => {
-    expect submit_script(setup) == "setup: committed\n"
-    scene()
-  })
-}
-
-fn already_arrived(name: Str) -> Text {
-  "entangle: {name} had already arrived, and wasn't run again\n"
-}
-
-fn output_of(command: Str, input: Str = "", repeats: [Text] = []) -> Text {
-  ran = run_command("db {command}", input: input)
-  expect (ran.exit_code, ran.stderr) == (0, repeats.map(name => already_arrived(name)).join(""))
-  ran.stdout
-}
-
-fn submit_script(text: Str) -> Text { output_of("submit", text) }
-
-fn complaint(exit_code: Int, message: Str) -> CommandResult {
-  CommandResult { exit_code, stderr: "entangle: {message}\n" }
-}
 
 const week_of_requests = """
   begin opening
@@ -444,15 +368,6 @@ test "a reader beside the first writer sees all of its work or none" with scenar
   })
 }
 
-const whole_state: List<Text> = ["db status", "db teams", "db values"]
-
-fn with_ann_waiting(scene: fn()) {
-  with_lounge(() => {
-    _ = submit_script(ann_raid)
-    scene()
-  })
-}
-
 test "whatever fails, a group commits whole or goes on waiting" with scenarios {
   with_ann_waiting(() => check_all_or_nothing("db submit", bob_raid, reads: whole_state))
 }
@@ -518,8 +433,6 @@ test "a team's members are busy for the longest length that any of them gave" wi
       == complaint(1, "ann-raid is already the name of a different transaction")
   })
 }
-
-const all_week = january(13, 17)
 
 // Both tables are taken at 19:00 on the 13th, and `big` is the first to be free again.
 fn with_busy_evening(scene: fn()) {
@@ -707,39 +620,6 @@ test "a team may play from the calendar's first minute, or past its last" with s
 }
 
 // ## Calling off a team
-
-const big_raid =
-  sign_up("ann", "raid", "bob", "tank", lasting: 180, using: "big", before: "add credits/ann -5")
-
-const raid_called_off = """
-  ann-raid: called off, was on team 1, as tank at 2027-01-13T19:00 until 22:00 on big
-  bob-raid: called off, was on team 1, as healer at 2027-01-13T19:00 until 22:00 on big
-
-  """
-
-// Team 1 has another team in the minute before it, and one in the minute after.
-fn with_three_teams(scene: fn()) {
-  with_machine(() => {
-    script = "begin opening\nset credits/ann 20\ncommit\n"
-      + big_raid
-      + sign_up("bob", "raid", "ann", "healer")
-      + sign_up("ann", "chess", "cy", "white", at: "22:00", lasting: 60, using: "big")
-      + sign_up("cy", "chess", "ann", "black", at: "22:00")
-      + sign_up("bob", "darts", "dee", "first", at: "18:59")
-      + sign_up("dee", "darts", "bob", "second", at: "18:59")
-    expect submit_script(script) == """
-      opening: committed
-      ann-raid: committed on team 1, as tank at 2027-01-13T19:00 until 22:00 on big
-      bob-raid: committed on team 1, as healer at 2027-01-13T19:00 until 22:00 on big
-      ann-chess: committed on team 2, as white at 2027-01-13T22:00 until 23:00 on big
-      cy-chess: committed on team 2, as black at 2027-01-13T22:00 until 23:00 on big
-      bob-darts: committed on team 3, as first at 2027-01-13T18:59
-      dee-darts: committed on team 3, as second at 2027-01-13T18:59
-
-      """
-    scene()
-  })
-}
 
 test "calling off a team frees just what it held, and only once" with scenarios {
   with_three_teams(() => {
