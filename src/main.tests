@@ -7,6 +7,7 @@ import ./commands/lounge {
   already_arrived, complaint, output_of, submit_script, whole_state, with_ann_waiting, with_lounge,
   with_machine, with_three_teams,
 }
+import ./commands/old_databases { with_table_wanted }
 import ./commands/scripts {
   all_week, ann_raid, big_raid, bob_falls_ill, bob_raid, gift, january, raid_called_off, setup,
   sign_up,
@@ -297,30 +298,6 @@ test "a week that's saved and replayed at each command is the week that the mode
   })
 }
 
-const golden = embed "golden/"
-
-test "a database that the first release wrote is still read, and knows its script" with scenarios {
-  with_machine(() => {
-    for (name, contents) in golden { scenarios.write_file("db/{name}", contents) }
-    statuses = """
-      opening: committed
-      tidy: committed
-      ann-raid: committed on team 1, as healer at 2027-01-13T20:30
-      bob-raid: committed on team 1, as tank at 2027-01-13T20:30
-      ann-chess: aborted with cy-chess: ill at 2027-01-14T20:30
-      cy-chess: aborted: ill at 2027-01-14T20:30
-      cy-raid: waiting
-        no request for raid is waiting from dee or eve
-      dee-raid: canceled
-
-      """
-    expect output_of("status") == statuses
-    names = script.parse(io.read("db/script.txt")).map(transaction => Text(transaction.name))
-    expect output_of("submit db/script.txt", repeats: names) == statuses
-    expect output_of("values") == "credits = 5\nmotto = Play on\nplays/2027-01-13T20:30 = healer\n"
-  })
-}
-
 test "no part of a refused script runs" with scenarios {
   with_lounge(() => {
     expect run_command("db submit", input: gift("a", 1) + "oops")
@@ -589,23 +566,6 @@ test "two groups that want one table at once get it in turn" with scenarios {
   )
 }
 
-test "a request that the first release wrote is matched with one that has a table" with scenarios {
-  with_machine(() => {
-    for (name, contents) in golden { scenarios.write_file("db/{name}", contents) }
-    day = "2027-02-01"
-    _ = submit_script(
-      sign_up("dee", "raid", "cy", "tank", on: day, at: "09:00", lasting: 45, name: "again")
-        + sign_up("eve", "raid", "cy", "healer", on: day, at: "09:00", using: "big")
-    )
-
-    expect output_of("teams") == """
-      team 1 plays raid at 2027-01-13T20:30: ann as healer, bob as tank
-      team 2 plays raid at 2027-02-01T09:00 until 09:45 on big: cy as bard, dee as tank, eve as healer
-
-      """
-  })
-}
-
 test "a team may play from the calendar's first minute, or past its last" with scenarios {
   (day, start) = each(("0000-01-01", "00:00"), ("9999-12-31", "23:59"))
   with_machine(() => {
@@ -712,42 +672,6 @@ test "a whole number from 1 up is looked for, however large, and nothing else is
     }
 
     expect output_of("teams").lines().size == 3 and not io.exists("other")
-  })
-}
-
-test "a team that the first release wrote can be called off" with scenarios {
-  with_machine(() => {
-    for (name, contents) in golden { scenarios.write_file("db/{name}", contents) }
-    before = output_of("values")
-    expect output_of("call-off 1") == """
-      ann-raid: called off, was on team 1, as healer at 2027-01-13T20:30
-      bob-raid: called off, was on team 1, as tank at 2027-01-13T20:30
-
-      """
-    expect output_of("values") == before
-    _ = submit_script(
-      sign_up("ann", "go", "bob", "black", at: "20:30")
-        + sign_up("bob", "go", "ann", "white", at: "20:30")
-    )
-    expect output_of("teams") == "team 2 plays go at 2027-01-13T20:30: ann as black, bob as white\n"
-  })
-}
-
-const golden_tables = embed "golden_tables/"
-
-// In a database from before `call-off`, Fay and Gus are waiting for team 1's table.
-fn with_table_wanted(scene: fn()) {
-  with_machine(() => {
-    for (name, contents) in golden_tables { scenarios.write_file("db/{name}", contents) }
-    scene()
-  })
-}
-
-test "a table that an earlier release booked goes to a group that it kept waiting" with scenarios {
-  with_table_wanted(() => {
-    expect output_of("call-off 1") == raid_called_off + output_of("status fay-go gus-go")
-    expect output_of("teams")
-      == "team 2 plays go at 2027-01-13T20:00 on big: fay as black, gus as white\n"
   })
 }
 
@@ -1045,22 +969,6 @@ test "a comma after a table's name doesn't book it a second time" with scenarios
     expect run_command("db submit", input: script)
       == complaint(1, "line 11: `big,` can't be a name, so separate names with spaces alone")
     expect run_command("db status fee") == complaint(1, "no transaction is named fee")
-  })
-}
-
-const golden_lists = embed "golden_lists/"
-
-test "such names that an earlier release took can still be canceled and called off" with scenarios {
-  with_machine(() => {
-    for (name, contents) in golden_lists { scenarios.write_file("db/{name}", contents) }
-    expect output_of("teams")
-      == "team 1 plays darts at 2027-01-13T19:00 on big,: ida, as first, and as or\n"
-    expect output_of("cancel kit-go") == "kit-go: canceled\n"
-    expect output_of("call-off 1") == """
-      ida-darts: called off, was on team 1, as first at 2027-01-13T19:00 on big,
-      jo-darts: called off, was on team 1, as or at 2027-01-13T19:00 on big,
-
-      """
   })
 }
 

@@ -1,3 +1,4 @@
+# The release that added `call-off` made `head` and `journal` from this script.
 begin ida-darts
   request darts for ida,
     with and
