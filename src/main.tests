@@ -1,11 +1,10 @@
 // These tests run the real main on a simulated machine.
 import file_details
 import io
-import sim
 import server/scenarios { CommandResult, check_all_or_nothing, check_concurrent, run_command }
 import ./commands/lounge {
-  already_arrived, complaint, output_of, submit_script, whole_state, with_ann_waiting, with_lounge,
-  with_machine, with_three_teams,
+  already_arrived, complaint, kill_at_each_operation, output_of, pause_at_each_operation,
+  submit_script, whole_state, with_ann_waiting, with_lounge, with_machine, with_three_teams,
 }
 import ./commands/old_databases { with_table_wanted }
 import ./commands/scripts {
@@ -700,17 +699,10 @@ test "a call-off beside another command acts as if one ran after the other" with
 }
 
 test "a team that was seen to be called off isn't brought back by a power cut" with scenarios {
-  (question, operation) = (each("status", "call-off 1"), each(1..=45))
+  question = each("status", "call-off 1")
   with_table_wanted(() => {
     first_head = scenarios.read_file_bytes("db/head")
-    (_, killed) = sim.pause_at_file_operation(
-      operation,
-      1m,
-      () => run_command("db call-off 1"),
-      writer => sim.kill(writer),
-    )
-
-    if operation == 45 { expect killed is none }  // So no operation was left out.
+    kill_at_each_operation("db call-off 1")
 
     // The head is looked at directly, since a command would sync it.
     was_saved = scenarios.read_file_bytes("db/head") != first_head
@@ -731,15 +723,10 @@ test "a team that was seen to be called off isn't brought back by a power cut" w
 test "a database that's moved into place during a submit isn't written over" with scenarios {
   with_lounge(() => {
     expect run_command("next submit", input: gift("spring", 0)).exit_code == 0
-    _ = sim.pause_at_file_operation(
-      each(1..=40),
-      1m,
-      () => run_command("db submit", input: gift("late", 1)),
-      _ => {
-        io.rename("db", "last")
-        io.rename("next", "db")
-      },
-    )
+    _ = pause_at_each_operation("db submit", gift("late", 1), _ => {
+      io.rename("db", "last")
+      io.rename("next", "db")
+    })
 
     folder = if io.exists("next") { "next" } else { "db" }
     expect run_command("{folder} status spring") == CommandResult { stdout: "spring: committed\n" }
@@ -753,7 +740,7 @@ fn state_of(folder: Str) -> List<CommandResult> {
 test "each command works wholly on one database, whenever another takes its name" with scenarios {
   (command, input) = each(("submit", bob_raid), ("cancel ann-raid", ""), ("status", ""))
 
-  (is_linked, operation) = (each(false, true), each(1..=40))
+  is_linked = each(false, true)
   with_machine(() => {
     // Each has a twin, which shows what the command does when it's left alone.
     script = "{setup}\n{ann_raid}"
@@ -766,20 +753,13 @@ test "each command works wholly on one database, whenever another takes its name
     on_two = (run_command("two-twin {command}", input), state_of("one"), state_of("two-twin"))
 
     if is_linked { file_details.make_symlink("one", "db") } else { io.rename("one", "db") }
-    (ran, swapped) = sim.pause_at_file_operation(
-      operation,
-      1m,
-      () => run_command("db {command}", input),
-      _ => if is_linked {
-        io.remove("db")
-        file_details.make_symlink("two", "db")
-      } else {
-        io.rename("db", "one")
-        io.rename("two", "db")
-      },
-    )
-
-    if operation == 40 { expect swapped is none }  // So no operation was left out.
+    (ran, _) = pause_at_each_operation("db {command}", input, _ => if is_linked {
+      io.remove("db")
+      file_details.make_symlink("two", "db")
+    } else {
+      io.rename("db", "one")
+      io.rename("two", "db")
+    })
 
     states = ["one", "two"].map(name => state_of(if io.exists("./{name}") { name } else { "db" }))
     expect [on_one, on_two].has((ran, states[0], states[1]))
@@ -790,12 +770,7 @@ test "each command works wholly on one database, whenever another takes its name
 
 test "a team that was listed after its submit was killed survives a power cut" with scenarios {
   with_ann_waiting(() => {
-    _ = sim.pause_at_file_operation(
-      each(1..=60),
-      1m,
-      () => run_command("db submit", input: bob_raid),
-      writer => sim.kill(writer),
-    )
+    kill_at_each_operation("db submit", bob_raid)
 
     listed = output_of("teams")
     scenarios.power_loss()
@@ -804,19 +779,12 @@ test "a team that was listed after its submit was killed survives a power cut" w
 }
 
 test "no answer is taken back by a power cut, whenever the last writer was killed" with scenarios {
-  (question, operation) = (each("status", "values", "cancel ann-raid"), each(1..=45))
+  question = each("status", "values", "cancel ann-raid")
   with_ann_waiting(() => {
     (command, input) =
       each(("submit", bob_raid), ("submit", bob_falls_ill), ("cancel ann-raid", ""))
 
-    (_, killed) = sim.pause_at_file_operation(
-      operation,
-      1m,
-      () => run_command("db {command}", input),
-      writer => sim.kill(writer),
-    )
-
-    if operation == 45 { expect killed is none }  // So no operation was left out.
+    kill_at_each_operation("db {command}", input)
 
     // A refusal is an answer too, as when a cancel is told that it's too late.
     answer = run_command("db {question}")
@@ -908,22 +876,14 @@ test "writers to two linked folders at once don't meet" with scenarios {
 
 // The hidden file of a save that's under way is linked too.
 test "a copy that's linked and written to during a submit is a database of its own" with scenarios {
-  operation = each(1..=50)
   with_lounge(() => {
     if each(false, true) { link_copy("db", "earlier") }
-    (ran, copied) = sim.pause_at_file_operation(
-      operation,
-      1m,
-      () => run_command("db submit", input: gift("late", 1)),
-      _ => {
-        link_copy("db", "copy")
-        before = run_command("copy status").stdout
-        expect run_command("copy submit", input: gift("own", 2)).exit_code == 0
-        before + "own: committed\n"
-      },
-    )
-
-    if operation == 50 { expect copied is none }  // So no operation was left out.
+    (ran, copied) = pause_at_each_operation("db submit", gift("late", 1), _ => {
+      link_copy("db", "copy")
+      before = run_command("copy status").stdout
+      expect run_command("copy submit", input: gift("own", 2)).exit_code == 0
+      before + "own: committed\n"
+    })
 
     expect ran == CommandResult { stdout: "late: committed\n" }
     expect output_of("status") == "setup: committed\nlate: committed\n"
@@ -935,7 +895,6 @@ test "a copy that's linked and written to during a submit is a database of its o
 
 test "a write to an older linked copy, and then a power cut, take nothing from the original"
     with scenarios {
-  operation = each(1..=60)
   with_lounge(() => {
     io.make_folders("copy")
     file_details.make_hard_link("db/head", "copy/head")
@@ -943,14 +902,7 @@ test "a write to an older linked copy, and then a power cut, take nothing from t
     file_details.make_hard_link("db/journal", "copy/journal")
     io.sync("copy")
 
-    (_, killed) = sim.pause_at_file_operation(
-      operation,
-      1m,
-      () => run_command("db submit", input: gift("late", 1)),
-      writer => sim.kill(writer),
-    )
-
-    if operation == 60 { expect killed is none }  // So no operation was left out.
+    kill_at_each_operation("db submit", gift("late", 1))
 
     expect run_command("copy submit", input: gift("own", 2)).exit_code == 0
     scenarios.power_loss()

@@ -1,4 +1,5 @@
 // Runs the real main on a simulated machine, whose database is in the folder db.
+import sim
 import server/scenarios { CommandResult, run_command }
 import ../main
 import ./scripts { ann_raid, big_raid, setup, sign_up }
@@ -22,6 +23,31 @@ pub fn complaint(exit_code: Int, message: Str) -> CommandResult {
 }
 
 pub const whole_state: List<Text> = ["db status", "db teams", "db values"]
+
+// ## Interrupting a command
+
+// No command needs this many.
+const operation_limit = 60
+
+// The test is run once for each of the command's file operations, with `meanwhile` just before that
+// one. That's passed the paused process. The test is also run with no pause, and then the second
+// result is none.
+pub fn pause_at_each_operation<T>(
+  command: Str,
+  input: Str,
+  meanwhile: concurrent fn(Int) -> T,
+) -> (CommandResult, T?) {
+  operation = each(1..=operation_limit)
+  (ran, result) =
+    sim.pause_at_file_operation(operation, 1m, () => run_command(command, input), meanwhile)
+  if operation == operation_limit { expect result is none }  // So no operation was left out.
+
+  (ran, result)
+}
+
+pub fn kill_at_each_operation(command: Str, input: Str = "") {
+  _ = pause_at_each_operation(command, input, process => sim.kill(process))
+}
 
 // ## Databases to start from
 
