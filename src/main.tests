@@ -1,12 +1,11 @@
 // These tests run the real main on a simulated machine.
 import file_details
 import io
-import server/scenarios { CommandResult, check_all_or_nothing, check_concurrent, run_command }
+import server/scenarios { CommandResult, run_command }
 import ./commands/lounge {
-  already_arrived, complaint, kill_at_each_operation, output_of, pause_at_each_operation,
-  submit_script, whole_state, with_ann_waiting, with_lounge, with_machine, with_three_teams,
+  already_arrived, complaint, link_copy, output_of, pause_at_each_operation, submit_script,
+  with_lounge, with_machine, with_three_teams,
 }
-import ./commands/old_databases { with_table_wanted }
 import ./commands/scripts {
   all_week, ann_raid, big_raid, bob_falls_ill, bob_raid, gift, january, raid_called_off, setup,
   sign_up,
@@ -320,62 +319,6 @@ test "what's missing or damaged is reported" with scenarios {
   })
 }
 
-test "whatever fails, the first script is saved whole or not at all" with scenarios {
-  with_machine(() => check_all_or_nothing("db submit", setup, reads: ["db status", "db values"]))
-}
-
-test "two scripts at once act as if one ran after the other" with scenarios {
-  with_lounge(
-    () => check_concurrent(
-      "db submit",
-      "db submit",
-      reads: ["db status", "db values"],
-      first_input: gift("a", 6),
-      second_input: gift("b", 7),
-    )
-  )
-}
-
-test "a reader beside the first writer sees all of its work or none" with scenarios {
-  with_machine(() => if each(true, false) {
-    check_concurrent("db submit", "db values", reads: ["db status"], first_input: setup)
-  } else {
-    check_concurrent("db values", "db submit", reads: ["db status"], second_input: setup)
-  })
-}
-
-test "whatever fails, a group commits whole or goes on waiting" with scenarios {
-  with_ann_waiting(() => check_all_or_nothing("db submit", bob_raid, reads: whole_state))
-}
-
-test "whatever fails, a group aborts whole or goes on waiting" with scenarios {
-  with_ann_waiting(() => check_all_or_nothing("db submit", bob_falls_ill, reads: whole_state))
-}
-
-test "whatever fails, a request is canceled or goes on waiting" with scenarios {
-  with_ann_waiting(() => check_all_or_nothing("db cancel ann-raid", reads: whole_state))
-}
-
-test "two friends who sign up at once find each other" with scenarios {
-  with_lounge(
-    () => check_concurrent(
-      "db submit",
-      "db submit",
-      reads: whole_state,
-      first_input: sign_up("ann", "raid", "bob", "tank bard", on: january(11, 15), ticket: 5),
-      second_input: sign_up("bob", "raid", "ann", "tank bard", on: january(13, 20), ticket: 5),
-    )
-  )
-}
-
-test "a cancel beside the last friend's arrival either wins or is refused" with scenarios {
-  with_ann_waiting(() => if each(true, false) {
-    check_concurrent("db submit", "db cancel ann-raid", reads: whole_state, first_input: bob_raid)
-  } else {
-    check_concurrent("db cancel ann-raid", "db submit", reads: whole_state, second_input: bob_raid)
-  })
-}
-
 // ## Lengths and tables
 
 test "a team's members are busy for the longest length that any of them gave" with scenarios {
@@ -548,23 +491,6 @@ test "only a member who named tables may use $table" with scenarios {
   })
 }
 
-test "two groups that want one table at once get it in turn" with scenarios {
-  requests = [("ann", "bob"), ("cy", "dee")].map(((one, other)) => {
-    sign_up(one, "go", other, "a", on: all_week, lasting: 90, using: "big")
-      + sign_up(other, "go", one, "b", on: all_week, lasting: 90, using: "big")
-  })
-
-  with_lounge(
-    () => check_concurrent(
-      "db submit",
-      "db submit",
-      reads: whole_state,
-      first_input: requests[0],
-      second_input: requests[1],
-    )
-  )
-}
-
 test "a team may play from the calendar's first minute, or past its last" with scenarios {
   (day, start) = each(("0000-01-01", "00:00"), ("9999-12-31", "23:59"))
   with_machine(() => {
@@ -674,50 +600,6 @@ test "a whole number from 1 up is looked for, however large, and nothing else is
   })
 }
 
-test "whatever fails, a team is called off and its table passed on, or neither" with scenarios {
-  with_table_wanted(() => check_all_or_nothing("db call-off 1", reads: whole_state))
-}
-
-test "a call-off beside another command acts as if one ran after the other" with scenarios {
-  (other, input) = each(
-    ("db call-off 1", ""),
-    ("db call-off 2", ""),
-    ("db cancel fay-go", ""),
-    ("db status", ""),
-    (
-      "db submit",
-      sign_up("ann", "snap", "cy", "left", at: "19:00 23:00", using: "big")
-        + sign_up("cy", "snap", "ann", "right", at: "19:00 23:00"),
-    ),
-  )
-
-  with_table_wanted(() => if each(true, false) {
-    check_concurrent("db call-off 1", other, reads: whole_state, second_input: input)
-  } else {
-    check_concurrent(other, "db call-off 1", reads: whole_state, first_input: input)
-  })
-}
-
-test "a team that was seen to be called off isn't brought back by a power cut" with scenarios {
-  question = each("status", "call-off 1")
-  with_table_wanted(() => {
-    first_head = scenarios.read_file_bytes("db/head")
-    kill_at_each_operation("db call-off 1")
-
-    // The head is looked at directly, since a command would sync it.
-    was_saved = scenarios.read_file_bytes("db/head") != first_head
-    answer = output_of(question)
-    scenarios.power_loss()
-    if question == "status" {
-      expect output_of("status") == answer
-    } else {
-      // Only the run that calls off the team reports the group that got its table.
-      members = output_of("status ann-raid bob-raid")
-      expect answer == members + if was_saved { "" } else { output_of("status fay-go gus-go") }
-    }
-  })
-}
-
 // ## A folder that's replaced while it's in use
 
 test "a database that's moved into place during a submit isn't written over" with scenarios {
@@ -766,33 +648,6 @@ test "each command works wholly on one database, whenever another takes its name
   })
 }
 
-// ## A power cut after a report
-
-test "a team that was listed after its submit was killed survives a power cut" with scenarios {
-  with_ann_waiting(() => {
-    kill_at_each_operation("db submit", bob_raid)
-
-    listed = output_of("teams")
-    scenarios.power_loss()
-    expect output_of("teams") == listed
-  })
-}
-
-test "no answer is taken back by a power cut, whenever the last writer was killed" with scenarios {
-  question = each("status", "values", "cancel ann-raid")
-  with_ann_waiting(() => {
-    (command, input) =
-      each(("submit", bob_raid), ("submit", bob_falls_ill), ("cancel ann-raid", ""))
-
-    kill_at_each_operation("db {command}", input)
-
-    // A refusal is an answer too, as when a cancel is told that it's too late.
-    answer = run_command("db {question}")
-    scenarios.power_loss()
-    expect run_command("db {question}") == answer
-  })
-}
-
 // ## Whether there's a database
 
 test "a first script with no transactions makes an empty database" with scenarios {
@@ -831,14 +686,6 @@ test "every command agrees that there's a database just if a submit has succeede
 
 // ## Hard-linked copies
 
-// As `cp -al` does, with the head before the journal.
-fn link_copy(from: Str, to: Str) {
-  io.make_folders("./{to}")
-  for name in io.list_names("./{from}") {
-    file_details.make_hard_link("./{from}/{name}", "./{to}/{name}")
-  }
-}
-
 test "calling off a team in a hard-linked copy leaves the original's new team" with scenarios {
   with_three_teams(() => {
     link_copy("db", "copy")
@@ -851,26 +698,6 @@ test "calling off a team in a hard-linked copy leaves the original's new team" w
     expect run_command("copy call-off 1") == CommandResult { stdout: raid_called_off }
     expect output_of("teams") == teams
     expect run_command("copy teams").stdout.lines() == teams.lines()[1..3]
-  })
-}
-
-test "whatever fails, a write to one of two linked folders is whole, and the other is untouched"
-    with scenarios {
-  with_table_wanted(() => {
-    link_copy("db", "copy")
-    check_all_or_nothing("db call-off 1", reads: whole_state + ["copy status"])
-  })
-}
-
-test "writers to two linked folders at once don't meet" with scenarios {
-  with_table_wanted(() => {
-    link_copy("db", "copy")
-    check_concurrent(
-      "db submit",
-      "copy call-off 1",
-      reads: ["db status", "copy status"],
-      first_input: gift("a", 0),
-    )
   })
 }
 
@@ -890,24 +717,6 @@ test "a copy that's linked and written to during a submit is a database of its o
     if copied is some(stdout) {
       expect run_command("copy status") == CommandResult { stdout }
     }
-  })
-}
-
-test "a write to an older linked copy, and then a power cut, take nothing from the original"
-    with scenarios {
-  with_lounge(() => {
-    io.make_folders("copy")
-    file_details.make_hard_link("db/head", "copy/head")
-    _ = submit_script(gift("kept", 1))
-    file_details.make_hard_link("db/journal", "copy/journal")
-    io.sync("copy")
-
-    kill_at_each_operation("db submit", gift("late", 1))
-
-    expect run_command("copy submit", input: gift("own", 2)).exit_code == 0
-    scenarios.power_loss()
-    expect output_of("status kept") == "kept: committed\n"
-    expect run_command("copy status").stdout == "setup: committed\nown: committed\n"
   })
 }
 

@@ -1,4 +1,6 @@
 // Runs the real main on a simulated machine, whose database is in the folder db.
+import file_details
+import io
 import sim
 import server/scenarios { CommandResult, run_command }
 import ../main
@@ -23,6 +25,14 @@ pub fn complaint(exit_code: Int, message: Str) -> CommandResult {
 }
 
 pub const whole_state: List<Text> = ["db status", "db teams", "db values"]
+
+// As `cp -al` does, with the head before the journal.
+pub fn link_copy(from: Str, to: Str) {
+  io.make_folders("./{to}")
+  for name in io.list_names("./{from}") {
+    file_details.make_hard_link("./{from}/{name}", "./{to}/{name}")
+  }
+}
 
 // ## Interrupting a command
 
