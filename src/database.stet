@@ -1,9 +1,11 @@
 // The engine's state, and what it decides when a transaction arrives. It uses no files.
 part database_rules, proofs/database
 
+import ./bookings { Bookings }
 import ./events { Abort, Commit, Event }
-import ./matching { Bookings, Match, Member, Seat, Team, Unmet }
+import ./matching { Match, Member, Unmet }
 import ./steps { Agreed, Draft, Step, Values, all_pass, are_writes_of, value_after }
+import ./teams { Seat, Team }
 import ./times { Time }
 import ./transactions { Request, Transaction }
 
@@ -59,14 +61,14 @@ pub type Database {
   // The bookings leave out no team that's still on, and have nothing else.
   claim every player: Text {
     every minute: Int {
-      matching.is_booked(@bookings.players, player, minute)
+      bookings.is_booked(@bookings.players, player, minute)
         == plays_in(@teams, @called_off, player, minute)
     }
   }
 
   claim every table: Text {
     every minute: Int {
-      matching.is_booked(@bookings.tables, table, minute)
+      bookings.is_booked(@bookings.tables, table, minute)
         == is_held(@teams, @called_off, table, minute)
     }
   }
@@ -433,11 +435,11 @@ fn Database.are_waiting(self, group: [Text]) -> Bool {
 fn Database.admits_team(self, group: [Text], team: Team) -> Bool {
   claim result == (group == members(team) and @has_room_for(team))
 
-  team.seats.size == group.size and team.is_table_free(@bookings) and every at, seat in team.seats {
+  team.seats.size == group.size and @bookings.has_table_for(team) and every at, seat in team.seats {
     seat.transaction == group[at]
       and @entries.get(seat.transaction) is some(entry)
       and entry.transaction.request is some(request)
-      and team.can_seat(at, request, @bookings)
+      and matching.can_seat(team, at, request, @bookings)
   }
 }
 
@@ -466,7 +468,7 @@ fn Database.apply(edit self, take event: Event) {
 fn Database.add_team(edit self, team: Team) -> Status {
   proved require @has_room_for(team)
 
-  matching.book(edit @bookings, team)
+  @bookings.book(team)
   @teams.push(team)
   :on_team(@teams.size - 1)
 }
@@ -474,7 +476,7 @@ fn Database.add_team(edit self, team: Team) -> Status {
 fn Database.release_team(edit self, at: Size) {
   proved require at < @teams.size and not @called_off.has(at)
 
-  matching.release(edit @bookings, @teams[at])
+  @bookings.release(@teams[at])
   _ = @called_off.add(at)
 }
 

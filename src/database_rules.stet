@@ -134,9 +134,9 @@ spec fn is_fair(entries: Entries, team: Team) -> Bool {
 
 spec fn Database.has_room_for(self, team: Team) -> Bool {
   is_fair(@entries, team)
-    and matching.is_table_free(@bookings, team.table, team.period())
+    and bookings.is_table_free(@bookings, team.table, team.period())
     and every seat in team.seats {
-      matching.is_free(@bookings.players, seat.player, team.period())
+      bookings.is_free(@bookings.players, seat.player, team.period())
     }
 }
 

@@ -1,8 +1,8 @@
 // Everything that can happen to a database. Events hold decisions and not commands, so replaying
 // them runs no steps, and gives the same state even if a later release would decide differently.
 import bytes { Bytes }
-import ./matching { Team }
 import ./steps { Write }
+import ./teams { Team }
 import ./transactions { Transaction }
 
 pub type Event =

@@ -5,10 +5,10 @@ import time { Date }
 import ./database { Refusal }
 import ./events { Event }
 import ./journal { Damaged, Unconfirmed }
-import ./matching { Seat }
 import ./report
 import ./script { SyntaxError }
 import ./store { NoDatabase }
+import ./teams { Seat }
 
 // Runs transactions that wait for their partners, and commit as one group.
 data Options {

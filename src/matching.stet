@@ -1,31 +1,12 @@
 // Decides whether a group of requests can be a team, and with what time, table and roles.
 import graph
-import ./diary { Diary, Period }
+import ./bookings { Bookings, diary_of, is_free, is_table_free }
 import ./roles
+import ./teams { Seat, Team }
 import ./times { Availability, Length, Needs, Time }
 import ./transactions { Request }
 
 pub data Member { transaction: Str, request: read Request }
-
-// The minutes in which each player and each table already has a team.
-pub data Bookings { players: Diaries = Map(), tables: Diaries = Map() }
-pub type Diaries = Map<Text, Diary>
-
-// A team has one time, so its members can't be given different ones.
-pub data Team {
-  game: Text,
-  time: Time,
-  seats: List<Seat>,
-  length: Length? = none,
-  table: Text? = none,
-}
-
-pub data Seat { transaction: Text, player: Text, role: Text }
-
-// A team with no length plays for just its starting minute.
-pub fn Team.minutes(self) -> Length { @length else 1 }
-
-pub fn Team.period(self) -> Period { @time.lasting(@minutes()) }
 
 // Each case lists the players that it's about, but for the last.
 pub type Unmet =
@@ -37,24 +18,6 @@ pub type Unmet =
   | no_free_table(tables: List<Text>)
 
 pub type Match = ready(Team) | unmet(List<Unmet>)
-
-const empty_diary = Diary()
-
-pub spec fn is_booked(diaries: Diaries, name: Str, minute: Int) -> Bool {
-  diaries.get(name) is some(booked) and booked.is_busy(minute)
-}
-
-pub spec fn is_free(diaries: Diaries, name: Str, period: Period) -> Bool {
-  every minute: Int {
-    not (period.has(minute) and is_booked(diaries, name, minute))
-  }
-}
-
-// It's true if there's no table.
-pub spec fn is_table_free(bookings: Bookings, table: Text?, period: Period) -> Bool {
-  name = table else return true
-  is_free(bookings.tables, name, period)
-}
 
 pub spec fn accepts(request: Request, table: Text?) -> Bool {
   request.tables.is_empty() or (table is some(name) and request.tables.has(name))
@@ -94,10 +57,6 @@ pub spec fn meets(team: Team, seat: Seat, request: Request) -> Bool {
     and every partner in request.partners { team.has_player(partner) }
 }
 
-pub spec fn Team.has_player(self, player: Str) -> Bool {
-  any seat in @seats { seat.player == player }
-}
-
 pub spec fn has_distinct_roles(team: Team) -> Bool {
   every a in 0..team.seats.size {
     every b in 0..a { team.seats[a].role != team.seats[b].role }
@@ -105,115 +64,22 @@ pub spec fn has_distinct_roles(team: Team) -> Bool {
 }
 
 // Tests one seat of a team that was saved.
-pub fn Team.can_seat(self, at: Size, request: Request, bookings: Bookings) -> Bool {
-  require at < @seats.size
+pub fn can_seat(team: Team, at: Size, request: Request, bookings: Bookings) -> Bool {
+  require at < team.seats.size
   claim result
-    == (meets(self, @seats[at], request)
-      and is_free(bookings.players, request.player, @period())
-      and every earlier in 0..at { @seats[earlier].role != @seats[at].role })
+    == (meets(team, team.seats[at], request)
+      and is_free(bookings.players, request.player, team.period())
+      and every earlier in 0..at { team.seats[earlier].role != team.seats[at].role })
 
-  seat = @seats[at]
-  @game == request.game
+  seat = team.seats[at]
+  team.game == request.game
     and seat.player == request.player
     and request.roles.has(seat.role)
-    and @seats[..at].all(earlier => earlier.role != seat.role)
-    and (request.length else 1) <= @minutes()
-    and (request.tables.is_empty() or (@table is some(table) and request.tables.has(table)))
-    and availability(request, bookings).allows(@time, @minutes())
-    and request.partners.all(partner => @seats.any(other => other.player == partner))
-}
-
-pub fn Team.is_table_free(self, bookings: Bookings) -> Bool {
-  claim result == is_table_free(bookings, @table, @period())
-
-  table = @table else return true
-  diary_of(bookings.tables, table).is_free(@period())
-}
-
-pub fn book(edit bookings: Bookings, team: Team) {
-  claim every player: Text {
-    every minute: Int {
-      is_booked(bookings.players, player, minute)
-        == (is_booked((old bookings).players, player, minute)
-          or (team.has_player(player) and team.period().has(minute)))
-    }
-  }
-
-  claim every table: Text {
-    every minute: Int {
-      is_booked(bookings.tables, table, minute)
-        == (is_booked((old bookings).tables, table, minute)
-          or (team.table == table and team.period().has(minute)))
-    }
-  }
-
-  if team.table is some(table) { book_one(edit bookings.tables, table, team.period()) }
-  for at, seat in team.seats {
-    invariant every player: Text {
-      every minute: Int {
-        is_booked(bookings.players, player, minute)
-          == (is_booked((old bookings).players, player, minute)
-            or (team.period().has(minute)
-              and any done in team.seats[..at] { done.player == player }))
-      }
-    }
-
-    book_one(edit bookings.players, seat.player, team.period())
-  }
-}
-
-fn book_one(edit diaries: Diaries, name: Str, period: Period) {
-  claim every other: Text {
-    every minute: Int {
-      is_booked(diaries, other, minute)
-        == (is_booked(old diaries, other, minute) or (other == name and period.has(minute)))
-    }
-  }
-
-  diaries.get_or_insert(name, Diary()).book(period)
-}
-
-pub fn release(edit bookings: Bookings, team: Team) {
-  claim every player: Text {
-    every minute: Int {
-      is_booked(bookings.players, player, minute)
-        == (is_booked((old bookings).players, player, minute)
-          and not (team.has_player(player) and team.period().has(minute)))
-    }
-  }
-
-  claim every table: Text {
-    every minute: Int {
-      is_booked(bookings.tables, table, minute)
-        == (is_booked((old bookings).tables, table, minute)
-          and not (team.table == table and team.period().has(minute)))
-    }
-  }
-
-  if team.table is some(table) { release_one(edit bookings.tables, table, team.period()) }
-  for at, seat in team.seats {
-    invariant every player: Text {
-      every minute: Int {
-        is_booked(bookings.players, player, minute)
-          == (is_booked((old bookings).players, player, minute)
-            and not (team.period().has(minute)
-              and any done in team.seats[..at] { done.player == player }))
-      }
-    }
-
-    release_one(edit bookings.players, seat.player, team.period())
-  }
-}
-
-fn release_one(edit diaries: Diaries, name: Str, period: Period) {
-  claim every other: Text {
-    every minute: Int {
-      is_booked(diaries, other, minute)
-        == (is_booked(old diaries, other, minute) and not (other == name and period.has(minute)))
-    }
-  }
-
-  if edit diaries.get(name) is some(booked) { booked.release(period) }
+    and team.seats[..at].all(earlier => earlier.role != seat.role)
+    and (request.length else 1) <= team.minutes()
+    and (request.tables.is_empty() or (team.table is some(table) and request.tables.has(table)))
+    and availability(request, bookings).allows(team.time, team.minutes())
+    and request.partners.all(partner => team.seats.any(other => other.player == partner))
 }
 
 // Says that what's reported of the group is so.
@@ -478,5 +344,3 @@ fn earliest_time(group: [Member], bookings: Bookings, length: Length, tables: [T
 fn availability(request: Request, bookings: Bookings) -> Availability {
   Availability { offered: request.times, booked: diary_of(bookings.players, request.player) }
 }
-
-fn diary_of(diaries: Diaries, name: Str) -> read Diary { diaries.get(name) else empty_diary }

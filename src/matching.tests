@@ -29,7 +29,7 @@ test "a ring of friends gets its earliest time, and a role each" {
     == "ann healer, bob tank, cy bard"
 
   var bookings = Bookings {}
-  book(edit bookings, Team { ..team, seats: team.seats[2..] })
+  bookings.book(Team { ..team, seats: team.seats[2..] })
   expect match_of([ann, bob, cy], bookings) == :ready(Team { ..team, time: evening(3) })
 }
 

@@ -2,7 +2,8 @@
 import time { Date }
 import ./database { Database, Refusal }
 import ./events { Event }
-import ./matching { Seat, Team, Unmet }
+import ./matching { Unmet }
+import ./teams { Seat, Team }
 import ./times { Time }
 import ./transactions { Request, Transaction }
 
