@@ -76,7 +76,7 @@ pub fn can_seat(team: Team, at: Size, request: Request, bookings: Bookings) -> B
     and seat.player == request.player
     and request.roles.has(seat.role)
     and team.seats[..at].all(earlier => earlier.role != seat.role)
-    and (request.length else 1) <= team.minutes()
+    and times.minutes_of(request.length) <= team.minutes()
     and (request.tables.is_empty() or (team.table is some(table) and request.tables.has(table)))
     and availability(request, bookings).allows(team.time, team.minutes())
     and request.partners.all(partner => team.seats.any(other => other.player == partner))
@@ -179,55 +179,42 @@ pub fn match_group(group: [Member], asker: Request, bookings: Bookings) -> Match
     every condition in conditions { is_true_of(condition, group, asker.player, bookings) }
   }
 
-  players: List<Text> = group.map(member => member.request.player)
-  var unmet = List<Unmet>()
-  absent = absent_partners(group)
-  if not absent.is_empty() {
-    unmet.push(:absent(absent))
-  } else {
-    // This can only be told once everyone is here, since an absent partner may yet name the asker.
-    aloof = players_not_asking_for(asker.player, group)
-    if not aloof.is_empty() { unmet.push(:uninvited(aloof)) }
-  }
-
   length = longest(group)
-  minutes = length else 1
-  free_start = earliest_time(group, bookings, minutes, tables: [])
-  if free_start is none { unmet.push(:no_shared_time(players)) }
-  prove if free_start is none {
-    is_true_of(:no_shared_time(players), group, asker.player, bookings)
+  partner_problem = check_partners(group, asker.player)
+  slot = find_slot(group, bookings, times.minutes_of(length))
+  cast = assign_roles(group)
+  if partner_problem is none and slot is :found(time, table) and cast is :assigned(chosen) {
+    return :ready(Team { game: asker.game, time, seats: seats_of(group, chosen), length, table })
   }
 
-  assigned = roles.assign(group.map(member => member.request.roles)) catch shortage {
-    unmet.push(:too_few_roles(shortage.members.map(i => players[i]), shortage.roles))
-    List<Text>()
-  }
+  // Reports list them in this order.
+  var unmet = List<Unmet>()
+  if partner_problem is some(condition) { unmet.push(condition) }
+  if slot is :unmet(some(about_time), _) { unmet.push(about_time) }
+  if cast is :unmet(condition) { unmet.push(condition) }
+  if slot is :unmet(_, some(about_tables)) { unmet.push(about_tables) }
+  :unmet(unmet)
+}
 
-  tables = shared_tables(group)
-  var start = free_start
-  if tables.is_empty() {
-    choosy = players_with_tables(group)
-    if not choosy.is_empty() {
-      prove is_true_of(:no_shared_table(choosy), group, asker.player, bookings)
-      unmet.push(:no_shared_table(choosy))
-    }
-  } else if free_start is not none {
-    start = earliest_time(group, bookings, minutes, tables)
-    if start is none {
-      prove is_true_of(:no_free_table(tables), group, asker.player, bookings)
-      unmet.push(:no_free_table(tables))
-    }
-  }
-
-  time = start else return :unmet(unmet)
-  if not unmet.is_empty() { return :unmet(unmet) }
-
-  seats = List.filled_by(group.size, i => {
-    Seat { transaction: group[i].transaction, player: group[i].request.player, role: assigned[i] }
+fn seats_of(group: [Member], chosen: [Text]) -> List<Seat> {
+  List.filled_by(group.size, i => {
+    Seat { transaction: group[i].transaction, player: group[i].request.player, role: chosen[i] }
   })
+}
 
-  table = tables.first_where(name => diary_of(bookings.tables, name).is_free(time.lasting(minutes)))
-  :ready(Team { game: asker.game, time, seats, length, table })
+fn players_of(group: [Member]) -> List<Text> { group.map(member => member.request.player) }
+
+// ## Partners
+
+fn check_partners(group: [Member], asker: Str) -> Unmet? {
+  proved require group.all_distinct(member => member.request.player)
+
+  absent = absent_partners(group)
+  if not absent.is_empty() { return :absent(absent) }
+
+  // This can only be told once everyone is here, since an absent partner may yet name the asker.
+  aloof = players_not_asking_for(asker, group)
+  if aloof.is_empty() { none } else { :uninvited(aloof) }
 }
 
 fn absent_partners(group: [Member]) -> List<Text> {
@@ -269,7 +256,7 @@ fn players_not_asking_for(player: Str, group: [Member]) -> List<Text> {
     }
   }
 
-  aloof = group.map(member => Text(member.request.player)).filter(name => not asking.has(name))
+  aloof = players_of(group).filter(name => not asking.has(name))
   prove every name: Text {
     aloof.has(name) == (is_present(group, name) and not asking.has(name))
   }
@@ -281,6 +268,48 @@ spec fn is_listed(named_by: Map<Text, List<Text>>, player: Str, partners: [Text]
   every partner in partners {
     named_by.get(partner) is some(players) and players.has(player)
   }
+}
+
+// ## Roles
+
+// The roles are in the order of the members.
+type Cast = assigned(roles: List<Text>) | unmet(Unmet)
+
+fn assign_roles(group: [Member]) -> Cast {
+  chosen = roles.assign(group.map(member => member.request.roles)) catch shortage {
+    players: List<Text> = shortage.members.map(i => group[i].request.player)
+    return :unmet(:too_few_roles(players, shortage.roles))
+  }
+
+  :assigned(chosen)
+}
+
+// ## Times and tables
+
+// When and where a group can play, or what's wrong with its times, its tables or both.
+type Slot = found(start: Time, table: Text?) | unmet(time: Unmet?, tables: Unmet?)
+
+fn find_slot(group: [Member], bookings: Bookings, length: Length) -> Slot {
+  proved require every member in group { is_long_enough(length, member.request) }
+
+  // The times are first judged without the tables, so that a report can say which is at fault.
+  match (earliest_time(group, bookings, length, tables: []), wanted_tables(group)) {
+    (some(start), :not_needed) => :found(start, none)
+    (some(_), :one_of(tables)) => find_table(group, bookings, length, tables)
+    (some(_), :unmet(about_tables)) => :unmet(none, about_tables)
+    (none, :unmet(about_tables)) => :unmet(:no_shared_time(players_of(group)), about_tables)
+    (none, :not_needed | :one_of(_)) => :unmet(:no_shared_time(players_of(group)), none)
+  }
+}
+
+// An earlier start beats a table that's earlier in the list.
+fn find_table(group: [Member], bookings: Bookings, length: Length, tables: [Text]) -> Slot {
+  proved require every member in group { is_long_enough(length, member.request) }
+
+  start =
+    earliest_time(group, bookings, length, tables) else return :unmet(none, :no_free_table(tables))
+  period = start.lasting(length)
+  :found(start, tables.first_where(name => diary_of(bookings.tables, name).is_free(period)))
 }
 
 // Says that it's the longest length that any member gave, or none if none did.
@@ -296,22 +325,25 @@ fn longest(group: [Member]) -> Length? {
   group.filter_map(member => member.request.length).max()
 }
 
-fn players_with_tables(group: [Member]) -> List<Text> {
-  claim result.is_empty() == all_accept(group, none)
-  claim every player: Text { result.has(player) == has_named_tables(group, player) }
+type WantedTables = not_needed | one_of(List<Text>) | unmet(Unmet)
 
-  group.filter(member => not member.request.tables.is_empty()).map(member => member.request.player)
-}
-
-// Returns the tables that everyone with tables named, in the order that the first of them gave.
-fn shared_tables(group: [Member]) -> List<Text> {
-  claim every table: Text {
-    result.has(table) == (not all_accept(group, none) and all_accept(group, table))
+// Finds the tables that everyone with tables named, in the order that the first of them gave.
+fn wanted_tables(group: [Member]) -> WantedTables {
+  claim match result {
+    :not_needed => all_accept(group, none)
+    :one_of(tables) => not tables.is_empty()
+      and not all_accept(group, none)
+      and every table: Text { tables.has(table) == all_accept(group, table) }
+    :unmet(condition) => condition is :no_shared_table(players)
+      and (every player: Text { players.has(player) == has_named_tables(group, player) })
+      and every table: Text? { not all_accept(group, table) }
   }
 
   choosy = group.filter(member => not member.request.tables.is_empty())
-  oldest = choosy.first() else return []
-  oldest.request.tables.filter(table => choosy.all(member => member.request.tables.has(table)))
+  oldest = choosy.first() else return :not_needed
+  tables =
+    oldest.request.tables.filter(table => choosy.all(member => member.request.tables.has(table)))
+  if tables.is_empty() { :unmet(:no_shared_table(players_of(choosy))) } else { :one_of(tables) }
 }
 
 // Says that the start suits everyone, and that one of the tables is free then, if there are any.

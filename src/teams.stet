@@ -13,8 +13,7 @@ pub data Team {
 
 pub data Seat { transaction: Text, player: Text, role: Text }
 
-// A team with no length plays for just its starting minute.
-pub fn Team.minutes(self) -> Length { @length else 1 }
+pub fn Team.minutes(self) -> Length { times.minutes_of(@length) }
 
 pub fn Team.period(self) -> Period { @time.lasting(@minutes()) }
 

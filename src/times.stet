@@ -6,6 +6,9 @@ import ./diary { Diary, Period }
 pub type Minute = Int where 0 <= it < 24 * 60   // since midnight
 pub type Length = Int where 1 <= it <= 24 * 60  // in minutes
 
+// A request or a team with no length takes just its starting minute.
+pub fn minutes_of(length: Length?) -> Length { length else 1 }
+
 pub data Time { day: DayNumber, minute: Minute }
 pub Time is Bytes
 
