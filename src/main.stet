@@ -3,7 +3,6 @@ import io
 import system
 import time { Date }
 import ./database { Refusal }
-import ./events { Event }
 import ./journal { Damaged, Unconfirmed }
 import ./report
 import ./script { SyntaxError }
@@ -39,8 +38,8 @@ Options is cli.Cli { folder as "DB", command as "COMMAND" }
 
 data NoSuchKey { key: Text }
 
-// What a command that succeeds has for standard output, and for standard error.
-data Output { text: Text, notices: Text = "" }
+// What a command that succeeds has for standard output, and its lines for standard error.
+data Output { text: Text, notices: List<Text> = [] }
 
 fn main() -> u8 {
   options = cli.read<Options>("entangle") catch e { return cli.report(e) }
@@ -59,7 +58,7 @@ fn main() -> u8 {
     }
   }
 
-  are_notices_lost = not output.notices.is_empty() and Stderr.write(output.notices) is not :done
+  are_notices_lost = not write_notices(output.notices)
   io.with_stdout(add => add(output.text)) catch e {
     return complain(3, "the command finished, but its output was lost: {e}")
   }
@@ -72,52 +71,46 @@ fn main() -> u8 {
 }
 
 fn run(folder: Path, command: Command) -> Output {
-  text = match command {
-    :submit(file) => return submit(folder, io.reader_or_stdin(file?.path()).read_all())
-    :cancel(name) => {
-      db = store.change(folder, may_create: false, (edit db) => db.cancel(name))
-      report.statuses(db, [name])
-    }
-    :call_off(number) => call_off(folder, number)
-    :teams => report.teams(store.load(folder))
-    :schedule(day) => report.schedule(store.load(folder), day)
-    :waiting => report.waiting(store.load(folder))
-    :status(names) => status(folder, names)
-    :get(key) => {
-      db = store.load(folder)
-      value = db.values.get(key) else fail NoSuchKey { key }
-      "{value}\n"
-    }
-    :values(prefix) => report.values(store.load(folder), prefix else "")
+  match command {
+    :submit(file) => submit(folder, io.reader_or_stdin(file?.path()).read_all())
+    :cancel(name) => Output { text: cancel(folder, name) }
+    :call_off(number) => Output { text: call_off(folder, number) }
+    :teams => Output { text: report.teams(store.load(folder)) }
+    :schedule(day) => Output { text: report.schedule(store.load(folder), day) }
+    :waiting => Output { text: report.waiting(store.load(folder)) }
+    :status(names) => Output { text: status(folder, names) }
+    :get(key) => Output { text: get(folder, key) }
+    :values(prefix) => Output { text: report.values(store.load(folder), prefix else "") }
   }
-
-  Output { text }
 }
 
 fn submit(folder: Path, text: [u8]) -> Output {
   transactions = script.parse(text)
-  var applied = List<Event>()
-  db = store.change(folder, may_create: true, (edit db) => {
-    for transaction in transactions { applied.append(db.submit(transaction)) }
-    applied
+  saved = store.change(folder, may_create: true, (edit db) => {
+    transactions.flat_map(transaction => db.submit(transaction))
   })
 
   Output {
-    text: report.submission(db, transactions, applied),
-    notices: report.repeats(transactions, applied),
+    text: report.submission(saved.db, transactions, saved.events),
+    notices: report.repeats(transactions, saved.events),
   }
 }
 
+fn cancel(folder: Path, name: Text) -> Text {
+  saved = store.change(folder, may_create: false, (edit db) => db.cancel(name))
+  report.statuses(saved.db, [name])
+}
+
 fn call_off(folder: Path, number: Ordinal) -> Text {
-  var seats = List<Seat>(), applied = List<Event>()
-  db = store.change(folder, may_create: false, (edit db) => {
+  var seats = List<Seat>()
+  saved = store.change(folder, may_create: false, (edit db) => {
     team = number.to_int() else fail Refusal.unknown_team(number)
     applied = db.call_off(team)
     seats = db.teams[team - 1].seats
     applied
   })
 
-  report.call_off(db, seats, applied)
+  report.call_off(saved.db, seats, saved.events)
 }
 
 fn status(folder: Path, names: [Text]) -> Text {
@@ -130,6 +123,22 @@ fn status(folder: Path, names: [Text]) -> Text {
   report.statuses(db, names)
 }
 
+fn get(folder: Path, key: Text) -> Text {
+  db = store.load(folder)
+  value = db.values.get(key) else fail NoSuchKey { key }
+  "{value}\n"
+}
+
+// Begins each line on standard error.
+const line_prefix = "entangle: "
+
+// Returns false if they were lost.
+fn write_notices(notices: [Text]) -> Bool {
+  var text = ""
+  for notice in notices { text.add("{line_prefix}{notice}\n") }
+  text.is_empty() or Stderr.write(text) is :done
+}
+
 fn complain(exit_code: u8, message: Str) -> u8 {
-  io.report(exit_code, "entangle: {system.unquoted_line(message)}")
+  io.report(exit_code, "{system.unquoted_line(line_prefix)}{system.unquoted_line(message)}")
 }

@@ -14,20 +14,21 @@ pub fn submission(db: Database, script: [Transaction], applied: [Event]) -> Text
   statuses(db, names.keys().sorted_by(name => db.entry(name).arrival))
 }
 
-// Has a line for each of the script's transactions that was skipped, however often it's there.
-pub fn repeats(script: [Transaction], applied: [Event]) -> Text {
-  var newcomers = Set<Text>(), text = ""
-  for event in applied {
-    if event is :arrived(transaction) { _ = newcomers.add(transaction.name) }
-  }
-
+// Has a notice for each of the script's transactions that was skipped, however often it's there.
+pub fn repeats(script: [Transaction], applied: [Event]) -> List<Text> {
+  // New transactions arrive in the script's order, and once each. So any that isn't the next
+  // arrival is a repeat, either of an earlier script or of an earlier part of this one.
+  arrivals = applied.filter_map(event => if event is :arrived(new) { new.name[..] } else { none })
+  var notices = List<Text>(), next = 0
   for transaction in script {
-    if not newcomers.swap_remove(transaction.name) {
-      text.add("entangle: {transaction.name} had already arrived, and wasn't run again\n")
+    if arrivals.get(next) == transaction.name {
+      next += 1
+    } else {
+      notices.push("{transaction.name} had already arrived, and wasn't run again")
     }
   }
 
-  text
+  notices
 }
 
 // Says how the team's members stand, and then the groups that ran because it was called off.

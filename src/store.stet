@@ -7,6 +7,9 @@ import ./journal { Damaged }
 
 pub data NoDatabase {}
 
+// The events that a change saved, and the database as they left it.
+pub data Saved { db: Database, events: List<Event> }
+
 pub fn load(path: Path) -> Database {
   folder = io.Folder.open_to_read(path) catch io.Error { reason: :missing, .. } {
     fail NoDatabase {}
@@ -15,27 +18,28 @@ pub fn load(path: Path) -> Database {
   replay(journal.read(folder) else fail NoDatabase {})
 }
 
-// Saves all the events that `act` returns, or none of them, and returns the database as it left it.
+// Saves all the events that `act` returns, or none of them.
 pub fn change<E>(
   path: Path,
   may_create: Bool,
   act: fn(edit Database) -> List<Event> fails E,
-) -> Database {
+) -> Saved {
   if may_create { io.make_folders(path) }
   folder = io.Folder.open_to_edit(path) catch io.Error { reason: :missing, .. } {
     fail NoDatabase {}
   }
 
-  var db = Database()
+  var db = Database(), applied = List<Event>()
   journal.append(folder, saved => {
     if saved is none and not may_create { fail NoDatabase {} }
     db = replay(saved else [])
+    applied = act(edit db)
     var added = List<u8>()
-    for event in act(edit db) { bytes.encode_to(event, edit added) }
+    for event in applied { bytes.encode_to(event, edit added) }
     added
   })
 
-  db
+  Saved { db, events: applied }
 }
 
 fn replay(saved: [u8]) -> Database {
