@@ -5,6 +5,7 @@ import ./bookings { Bookings }
 import ./events { Abort, Commit, Event }
 import ./matching { Match, Member, Unmet }
 import ./steps { Agreed, Draft, Step, Values, all_pass, are_writes_of, value_after }
+import ./team_numbers { TeamNumber, is_number_of }
 import ./teams { Seat, Team }
 import ./times { Time }
 import ./transactions { Request, Transaction }
@@ -88,7 +89,7 @@ pub type Refusal =
   | unknown_name(name: Text)
   | already_waiting(game: Text, player: Text, name: Text)
   | already_finished(name: Text)
-  | unknown_team(number: Text)  // in digits, since it may be too large for an Int
+  | unknown_team(number: TeamNumber)
 
 pub fn Database.new() -> Database {
   claim result.is_settled()
@@ -183,24 +184,28 @@ pub fn Database.cancel(edit self, name: Str) -> List<Event> {
 }
 
 // Frees a team's players and table for good, and matches the groups that were waiting for them.
-// Teams are numbered from 1. Returns the events that it applied, which have to be saved together.
-pub fn Database.call_off(edit self, number: Int) -> List<Event> {
-  claim succeeds == (1 <= number <= (old @teams).size)
+// Returns the events that it applied, which have to be saved together.
+pub fn Database.call_off(edit self, number: TeamNumber) -> List<Event> {
+  claim succeeds == any at in 0..(old @teams).size { is_number_of(number, at) }
   claim if fails { identical(self, old self) }
 
   // That team is called off, and no other.
   claim if succeeds {
     every at: Size {
-      @called_off.has(at) == (at == number - 1 or (old @called_off).has(at))
+      @called_off.has(at) == (is_number_of(number, at) or (old @called_off).has(at))
     }
   }
 
   // The second time, nothing happens.
   claim if succeeds {
-    if (old @called_off).has(number - 1) {
-      result.is_empty() and identical(self, old self)
-    } else {
-      result.first() == :called_off(number - 1)
+    every at: Size {
+      if is_number_of(number, at) {
+        if (old @called_off).has(at) {
+          result.is_empty() and identical(self, old self)
+        } else {
+          result.first() == :called_off(at)
+        }
+      }
     }
   }
 
@@ -211,10 +216,11 @@ pub fn Database.call_off(edit self, number: Int) -> List<Event> {
   // Nobody is left waiting who could play in the minutes that were freed.
   claim if (old self).is_settled() { @is_settled() }
 
-  if not (1 <= number <= @teams.size) { fail Refusal.unknown_team("{number}") }
-  if @called_off.has(number - 1) { return [] }
+  position = team_numbers.position_of(number, @teams.size) else fail Refusal.unknown_team(number)
+  prove is_number_of(number, position)
+  if @called_off.has(position) { return [] }
 
-  var applied: List<Event> = [:called_off(number - 1)]
+  var applied: List<Event> = [:called_off(position)]
   @apply(applied[0])
   prove identical(after_replay(old self, applied[0]), self)
   spec freed = self
@@ -224,7 +230,7 @@ pub fn Database.call_off(edit self, number: Int) -> List<Event> {
   proof every_team_is_of_the_waiting(self, names)
   for at, name in names {
     invariant @is_settled_without(names[at..])
-    invariant applied.first() == :called_off(number - 1)
+    invariant applied.first() == :called_off(position)
     invariant identical(replayed(old self, applied), self)
     invariant are_matches_after_first(old self, applied)
     invariant identical(@called_off, freed.called_off)

@@ -7,7 +7,7 @@ import ./journal { Damaged, Unconfirmed }
 import ./report
 import ./script { SyntaxError }
 import ./store { NoDatabase }
-import ./teams { Seat }
+import ./team_numbers { TeamNumber }
 
 // Runs transactions that wait for their partners, and commit as one group.
 data Options {
@@ -17,22 +17,14 @@ data Options {
 
 type Command =
   | submit(script: cli.File?)  // run a script, from a file or standard input
-  | cancel(name: Text)         // withdraw a waiting transaction
-  | call_off(number: Ordinal)  // call off a team, and free its players and its table
-  | teams                      // list the teams that have formed
-  | schedule(day: Date)        // list the teams that play on a date, in order of their starts
-  | waiting                    // list the waiting transactions, and their unmet conditions
+  | cancel(name: Text)  // withdraw a waiting transaction
+  | call_off(number: TeamNumber)  // call off a team, and free its players and its table
+  | teams  // list the teams that have formed
+  | schedule(day: Date)  // list the teams that play on a date, in order of their starts
+  | waiting  // list the waiting transactions, and their unmet conditions
   | status(names: List<Text>)  // say how these transactions stand, or all of them
-  | get(key: Text)             // print a committed value
-  | values(prefix: Text?)      // list the committed values, or those whose keys begin with PREFIX
-
-// A team's number. It's kept as text, since one that's too large for an Int is only unknown.
-type Ordinal = Text where is_counting_number(it), "must be a whole number from 1 up"
-
-fn is_counting_number(text: Str) -> Bool {
-  digits = text.trim_prefix("+").bytes
-  digits.all(digit => digit.is_digit()) and digits.any(digit => digit != '0')
-}
+  | get(key: Text)  // print a committed value
+  | values(prefix: Text?)  // list the committed values, or those whose keys begin with PREFIX
 
 Options is cli.Cli { folder as "DB", command as "COMMAND" }
 
@@ -101,16 +93,9 @@ fn cancel(folder: Path, name: Text) -> Text {
   report.statuses(saved.db, [name])
 }
 
-fn call_off(folder: Path, number: Ordinal) -> Text {
-  var seats = List<Seat>()
-  saved = store.change(folder, may_create: false, (edit db) => {
-    team = number.to_int() else fail Refusal.unknown_team(number)
-    applied = db.call_off(team)
-    seats = db.teams[team - 1].seats
-    applied
-  })
-
-  report.call_off(saved.db, seats, saved.events)
+fn call_off(folder: Path, number: TeamNumber) -> Text {
+  saved = store.change(folder, may_create: false, (edit db) => db.call_off(number))
+  report.call_off(saved.db, number, saved.events)
 }
 
 fn status(folder: Path, names: [Text]) -> Text {

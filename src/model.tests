@@ -456,7 +456,7 @@ fn Week.call_off_any(edit self, edit model: Model, edit rng: random.Rng) {
   at = rng.below(model.teams.size)
   ended_before = model.endings.size
   model.call_off(at)
-  @journal.append(@db.call_off(at + 1))
+  @journal.append(@db.call_off("{at + 1}"))
   model.expect_same_as(@db)
 
   members: List<Text> = model.teams[at].group.map(member => member.name)

@@ -3,7 +3,8 @@ import time { Date }
 import ./database { Database, Refusal }
 import ./events { Event }
 import ./matching { Unmet }
-import ./teams { Seat, Team }
+import ./team_numbers { TeamNumber, number_at }
+import ./teams { Team }
 import ./times { Time }
 import ./transactions { Request, Transaction }
 
@@ -32,8 +33,9 @@ pub fn repeats(script: [Transaction], applied: [Event]) -> List<Text> {
 }
 
 // Says how the team's members stand, and then the groups that ran because it was called off.
-pub fn call_off(db: Database, seats: [Seat], applied: [Event]) -> Text {
-  statuses(db, seats.map(seat => seat.transaction)) + statuses(db, ended_by(applied))
+pub fn call_off(db: Database, number: TeamNumber, applied: [Event]) -> Text {
+  at = team_numbers.position_of(number, db.teams.size) else panic("an unknown team is refused")
+  statuses(db, db.teams[at].seats.map(seat => seat.transaction)) + statuses(db, ended_by(applied))
 }
 
 // Those that committed or aborted, in the order that they ran.
@@ -70,7 +72,7 @@ fn status(db: Database, name: Str) -> Text {
       seat =
         team.seats.first_where(seat => seat.transaction == name) else panic("a member has a seat")
       standing = if db.called_off.has(at) { "called off, was" } else { "committed" }
-      "{standing} on team {at + 1}, as {seat.role} {booking(team)}"
+      "{standing} on team {number_at(at)}, as {seat.role} {booking(team)}"
     }
     :aborted(culprit, reason) if culprit == name => "aborted: {reason}"
     :aborted(culprit, reason) => "aborted with {culprit}: {reason}"
@@ -129,7 +131,7 @@ pub fn schedule(db: Database, date: Date) -> Text {
 
 fn team_line(at: Size, team: Team) -> Text {
   seats = team.seats.map(seat => "{seat.player} as {seat.role}")
-  "team {at + 1} plays {team.game} {booking(team)}: {seats.join(", ")}\n"
+  "team {number_at(at)} plays {team.game} {booking(team)}: {seats.join(", ")}\n"
 }
 
 pub fn values(db: Database, prefix: Str) -> Text {
@@ -143,6 +145,6 @@ pub fn refusal(reason: Refusal) -> Text {
     :unknown_name(name) => "no transaction is named {name}"
     :already_waiting(game, player, name) => "{player} is already waiting for {game}, in {name}"
     :already_finished(name) => "{name} has already finished"
-    :unknown_team(number) => "no team is numbered {number}"
+    :unknown_team(number) => "no team is numbered {team_numbers.tidied(number)}"
   }
 }
