@@ -23,26 +23,32 @@ fn split_lines(script: [u8]) -> Deque<Line> {
     text = (raw.strip_suffix("\r") else raw).utf8()
       else fail SyntaxError { line: number, message: "the line isn't UTF-8" }
 
-    // An editor may show what follows one as a new line, even in a comment or between words.
-    if text.chars.any(c => c != '\t' and is_control(c)) { fail control_character(number) }
-
-    words = shlex.split(text, skip_comments: true)
-      else fail SyntaxError { line: number, message: "a quote or an escape isn't finished" }
+    words = split_words(text, number)
     keyword = words.first() else continue
-
-    // Reports print these words, so none may start a line or move the cursor.
-    if words.any(word => word.chars.any(c => c.is_unsafe_to_print())) {
-      fail control_character(number)
-    }
-
     lines.push_back(Line { number, keyword, operands: copy words[1..] })
   }
 
   lines
 }
 
-// This counts Unicode's line and paragraph separators, but not the marks of right-to-left text.
-fn is_control(c: Char) -> Bool { Int(c) is 0..=0x1f | 0x7f..=0x9f | 0x2028 | 0x2029 }
+// A control character can be in the line as it was typed, or in a word once its quotes are gone.
+fn split_words(text: Str, number: Int) -> List<Text> {
+  if may_hide_text(text) { fail control_character(number) }
+  words = shlex.split(text, skip_comments: true)
+    else fail SyntaxError { line: number, message: "a quote or an escape isn't finished" }
+  if words.any(word => may_garble_report(word)) { fail control_character(number) }
+  words
+}
+
+// An editor may show what follows a control character, or Unicode's line or paragraph separator, as
+// a new line, even in a comment. But a line may have tabs, and the marks of right-to-left text.
+fn may_hide_text(line: Str) -> Bool {
+  line.chars.any(c => c != '\t' and Int(c) is 0..=0x1f | 0x7f..=0x9f | 0x2028 | 0x2029)
+}
+
+// Reports print the words, so they're held to more than their line is. This also catches a quoted
+// tab, a mark of right-to-left text, and a control character that an escape such as $'\n' made.
+fn may_garble_report(word: Str) -> Bool { word.chars.any(c => c.is_unsafe_to_print()) }
 
 fn control_character(line: Int) -> SyntaxError {
   SyntaxError { line, message: "the line has a control character" }
@@ -67,10 +73,8 @@ fn parse_transaction(first: Line, edit lines: Deque<Line>) -> Transaction {
         fail line.error("`{line.keyword}` belongs directly below a request")
       else => {
         step = parse_step(line)
-        is_after_request = transaction.request is not none
-        has_table = transaction.request is some(request) and not request.tables.is_empty()
-        check_variables(line, is_after_request, has_table)
-        if is_after_request {
+        check_variables(line, variables_after(transaction.request))
+        if transaction.request is not none {
           transaction.remaining_steps.push(step)
         } else {
           transaction.steps.push(step)
@@ -161,20 +165,26 @@ fn parse_step(line: Line) -> Step {
   }
 }
 
+// Those that a step may use.
+type Variables = not_yet | time_and_role | time_role_and_table
+
+fn variables_after(request: read Request?) -> Variables {
+  asked = request else return :not_yet
+  if asked.tables.is_empty() { :time_and_role } else { :time_role_and_table }
+}
+
 // A $ with no letter after it, as in $5, is ordinary text.
-fn check_variables(line: Line, is_after_request: Bool, has_table: Bool) {
+fn check_variables(line: Line, allowed: Variables) {
   for word in line.operands {
     for rest in word.split('$').list()[1..] {
       variable = rest[..rest.bytes.find_where(byte => not byte.is_letter()) else rest.size]
-      match variable {
-        "" => {}
-        "time" | "role" => if not is_after_request {
+      match (variable, allowed) {
+        ("", _) | ("table", :time_role_and_table) => {}
+        ("time" | "role", :time_and_role | :time_role_and_table) => {}
+        ("time" | "role", :not_yet) =>
           fail line.error("${variable} only has a value after a request")
-        }
-        "table" => if not has_table {
-          fail line.error("$table only has a value after a request with `using`")
-        }
-        _ if has_table => fail line.error("${variable} isn't $time, $role or $table")
+        ("table", _) => fail line.error("$table only has a value after a request with `using`")
+        (_, :time_role_and_table) => fail line.error("${variable} isn't $time, $role or $table")
         else => fail line.error("${variable} isn't $time or $role")
       }
     }

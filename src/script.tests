@@ -256,3 +256,9 @@ test "a comment may have a tab, or any other character" {
     }
   }
 }
+
+test "a word may not have a tab, a direction mark or an escaped control, though a comment may" {
+  word = each("'a\tb'", "a\u{200f}b", `$'a\x1bb'`)
+  expect complaint_about("set k {word}") == "2: the line has a control character"
+  expect complaint_about("set k v # {word}") is none
+}
