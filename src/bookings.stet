@@ -11,7 +11,7 @@ pub spec fn is_booked(diaries: Diaries, name: Str, minute: Int) -> Bool {
   diaries.get(name) is some(booked) and booked.is_busy(minute)
 }
 
-pub spec fn is_free(diaries: Diaries, name: Str, period: Period) -> Bool {
+pub spec fn has_no_team(diaries: Diaries, name: Str, period: Period) -> Bool {
   every minute: Int {
     not (period.has(minute) and is_booked(diaries, name, minute))
   }
@@ -20,7 +20,7 @@ pub spec fn is_free(diaries: Diaries, name: Str, period: Period) -> Bool {
 // It's true if there's no table.
 pub spec fn is_table_free(bookings: Bookings, table: Text?, period: Period) -> Bool {
   name = table else return true
-  is_free(bookings.tables, name, period)
+  has_no_team(bookings.tables, name, period)
 }
 
 pub fn diary_of(diaries: Diaries, name: Str) -> read Diary { diaries.get(name) else empty_diary }

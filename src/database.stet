@@ -43,7 +43,7 @@ pub type Database {
   }
 
   // Every team that's kept gives its members what they asked for, whether it's new or replayed.
-  claim every team in @teams { is_fair(@entries, team) }
+  claim every team in @teams { meets_every_request(@entries, team) }
 
   // A transaction with a request only ever commits on a team, where it has a seat.
   claim every name, entry in @entries { @bears_out(name, entry.status) }
@@ -55,7 +55,7 @@ pub type Database {
     every earlier in 0..later {
       @called_off.has(earlier)
         or @called_off.has(later)
-        or not clash(@teams[earlier], @teams[later])
+        or not are_double_booked(@teams[earlier], @teams[later])
     }
   }
 
@@ -109,7 +109,7 @@ pub fn Database.submit(edit self, transaction: Transaction) -> List<Event> {
   claim if (old @entries).has(transaction.name) { identical(self, old self) }
   claim if succeeds and (old @entries).has(transaction.name) { result.is_empty() }
   claim if succeeds { @entries.get(transaction.name)?.transaction == transaction }
-  claim fails == clashes(old @entries, transaction)
+  claim fails == must_be_refused(old @entries, transaction)
   claim if fails { identical(self, old self) }
 
   claim identical(@called_off, old @called_off)

@@ -81,7 +81,7 @@ fn after_replay(take db: Database, event: Event) -> Database? {
 // ## Transactions
 
 // Says that its name is taken by a different one, or that its player already waits for its game.
-spec fn clashes(entries: Entries, transaction: Transaction) -> Bool {
+spec fn must_be_refused(entries: Entries, transaction: Transaction) -> Bool {
   if entries.get(transaction.name) is some(earlier) { return earlier.transaction != transaction }
   request = transaction.request else return false
   any _, entry in entries {
@@ -126,22 +126,22 @@ spec fn have_ended(before: Entries, after: Entries, group: [Text], status: Statu
 spec fn members(team: Team) -> [Text] { team.seats.map(seat => seat.transaction) }
 
 // Says that each member has all that their own request asked for, and a role to themselves.
-spec fn is_fair(entries: Entries, team: Team) -> Bool {
+spec fn meets_every_request(entries: Entries, team: Team) -> Bool {
   matching.has_distinct_roles(team) and every seat in team.seats {
     request_of(entries, seat.transaction) is some(request) and matching.meets(team, seat, request)
   }
 }
 
 spec fn Database.has_room_for(self, team: Team) -> Bool {
-  is_fair(@entries, team)
+  meets_every_request(@entries, team)
     and bookings.is_table_free(@bookings, team.table, team.period())
     and every seat in team.seats {
-      bookings.is_free(@bookings.players, seat.player, team.period())
+      bookings.has_no_team(@bookings.players, seat.player, team.period())
     }
 }
 
 // Says that the two need the same player or table in some minute.
-spec fn clash(one: Team, other: Team) -> Bool {
+spec fn are_double_booked(one: Team, other: Team) -> Bool {
   (any minute: Int { one.period().has(minute) and other.period().has(minute) })
     and ((one.table is not none and one.table == other.table)
       or any seat in other.seats { one.has_player(seat.player) })
@@ -322,8 +322,10 @@ spec fn Database.accounts_for(self, name: Str, before: Database) -> Bool {
       and has_run(before.values, @values, steps_of(@entries, @teams[at].seats, @teams[at]))
     :aborted(_, _) => wrote_nothing
       and ((is_alone and not all_pass(before.values, own)) or any team: Team {
-        is_fair(@entries, team)
-          and (every at, other in @teams { @called_off.has(at) or not clash(other, team) })
+        meets_every_request(@entries, team)
+          and (every at, other in @teams {
+            @called_off.has(at) or not are_double_booked(other, team)
+          })
           and is_earliest(@entries, @teams, @called_off, team)
           and members(team).has(name)
           and @moved_together(before, members(team), entry.status)

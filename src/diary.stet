@@ -46,10 +46,10 @@ pub fn Diary.is_free(self, period: Period) -> Bool {
       not (period.has(minute) and minute < block * 64 and @is_busy(minute))
     }
 
-    clashes = (@blocks.get(block) else 0) & period.bits_in(block)
-    if clashes != 0 {
+    taken = (@blocks.get(block) else 0) & period.bits_in(block)
+    if taken != 0 {
       // The lowest bit is a minute that's both wanted and busy.
-      spec first = block * 64 + clashes.trailing_zeros()
+      spec first = block * 64 + taken.trailing_zeros()
       prove period.has(first) and @is_busy(first)
       return false
     }

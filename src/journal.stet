@@ -1,9 +1,9 @@
-// A database's files. `journal` only grows, and `head` says how much of it has been committed.
+// A database's files. `journal` holds its history, and `head` says how much of that is committed.
 //
-// An append writes and syncs its bytes, and then replaces the head in one step. So whatever lies
-// past the head is left from a crash and can be dropped, while a journal that doesn't match its
-// head has been damaged and is refused. The bytes before the head never change, so readers need no
-// lock.
+// An append writes and syncs its bytes, and then replaces the head in one step. So a journal that
+// doesn't match its head has been damaged, and is refused. Bytes past the head are ignored, but
+// they're never cut off or written over, since they may be a hard-linked copy's and not left from a
+// crash (see `extend_journal`). The bytes before the head never change, so readers need no lock.
 //
 // The folder is passed open, and not by its path, since another database may take that path between
 // two calls.

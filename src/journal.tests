@@ -16,7 +16,7 @@ test "appends are read back in order" {
   expect read(db()) == "one two".bytes
 }
 
-test "what a crash left past the head is ignored, and then cut off" {
+test "what lies past the head is ignored, and left out of the journal that replaces it" {
   add("one ")
   io.save("db/journal", "one half of a long rec")
   expect read(db()) == "one ".bytes

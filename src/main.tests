@@ -183,7 +183,7 @@ test "a week that's saved and replayed at each command is the week that the mode
   with_machine(() => {
     if each(true, false) {
       for call in week.calls {
-        expect output_of(call.command, call.input, repeats_in([call])) == call.output
+        expect output_of(call.command, call.input, repeats_in([call])) == call.printed
       }
     } else {
       // It makes no difference if transactions come in one script.
@@ -212,7 +212,7 @@ test "every command names all that it commits or aborts, in the model's order" w
       before = endings()
       output = output_of(call.command, call.input)
       for line in endings() { expect before.has(line) or output.lines().has(line) }
-      expect output == call.output
+      expect output == call.printed
     }
   )
 }

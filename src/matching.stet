@@ -1,6 +1,6 @@
 // Decides whether a group of requests can be a team, and with what time, table and roles.
 import graph
-import ./bookings { Bookings, diary_of, is_free, is_table_free }
+import ./bookings { Bookings, diary_of, has_no_team, is_table_free }
 import ./roles
 import ./teams { Seat, Team }
 import ./times { Availability, Length, Needs, Time }
@@ -39,7 +39,7 @@ pub spec fn is_long_enough(length: Length, request: Request) -> Bool {
 pub spec fn suits(request: Request, bookings: Bookings, start: Time, length: Length) -> Bool {
   offers(request, start)
     and is_long_enough(length, request)
-    and is_free(bookings.players, request.player, start.lasting(length))
+    and has_no_team(bookings.players, request.player, start.lasting(length))
 }
 
 pub spec fn suits_all(group: [Member], bookings: Bookings, start: Time, length: Length) -> Bool {
@@ -68,7 +68,7 @@ pub fn can_seat(team: Team, at: Size, request: Request, bookings: Bookings) -> B
   require at < team.seats.size
   claim result
     == (meets(team, team.seats[at], request)
-      and is_free(bookings.players, request.player, team.period())
+      and has_no_team(bookings.players, request.player, team.period())
       and every earlier in 0..at { team.seats[earlier].role != team.seats[at].role })
 
   seat = team.seats[at]
@@ -153,7 +153,7 @@ pub fn match_group(group: [Member], asker: Request, bookings: Bookings) -> Match
     team.seats.size == group.size and has_distinct_roles(team) and every i in 0..group.size {
       team.seats[i].transaction == group[i].transaction
         and meets(team, team.seats[i], group[i].request)
-        and is_free(bookings.players, team.seats[i].player, team.period())
+        and has_no_team(bookings.players, team.seats[i].player, team.period())
     }
   }
 
@@ -356,7 +356,7 @@ spec fn works(
 ) -> Bool {
   suits_all(group, bookings, start, length)
     and (tables.is_empty()
-      or any table in tables { is_free(bookings.tables, table, start.lasting(length)) })
+      or any table in tables { has_no_team(bookings.tables, table, start.lasting(length)) })
 }
 
 fn earliest_time(group: [Member], bookings: Bookings, length: Length, tables: [Text]) -> Time? {

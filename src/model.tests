@@ -1,4 +1,4 @@
-// A slow model of the lounge, which shares no code with the engine.
+// A slow model of the lounge, which shares no code with the engine, and tests that compare the two.
 import random
 import time { Date }
 import ./database { Database }
@@ -430,24 +430,29 @@ fn random_sign_up(edit rng: random.Rng, name: Str) -> SignUp {
   }
 }
 
-// The engine in memory, with the commands that it was given and what each should print.
+// The engine in memory, with the commands that it was given.
 pub data Week { db: Database = Database(), journal: List<Event> = [], calls: List<Call> = [] }
-pub data Call { command: Text, input: Text = "", output: Text, repeat: Text? = none }
+
+// `printed` doesn't come from the model. A submit's is the engine's own report, and a call-off's
+// is the engine's status of each transaction that the model names. So comparing a real command with
+// it shows that the command agrees with the engine in memory. `expect_report` and `expect_same_as`
+// are what compare that engine with the model.
+pub data Call { command: Text, input: Text = "", printed: Text, repeat: Text? = none }
 
 fn Week.submit(edit self, text: Str) -> Text {
   transactions = script.parse(text)
   applied = transactions.flat_map(transaction => @db.submit(transaction))
-  output = report.submission(@db, transactions, applied)
+  printed = report.submission(@db, transactions, applied)
   @journal.append(applied)
   is_repeat = @calls.any(call => call.input == text)
   repeat: Text? = if is_repeat { transactions[0].name } else { none }
-  @calls.push(Call { command: "submit", input: text, output, repeat })
-  output
+  @calls.push(Call { command: "submit", input: text, printed, repeat })
+  printed
 }
 
 fn Week.cancel(edit self, name: Str) {
   @journal.append(@db.cancel(name))
-  @calls.push(Call { command: "cancel {name}", output: "{name}: canceled\n" })
+  @calls.push(Call { command: "cancel {name}", printed: "{name}: canceled\n" })
 }
 
 // Picks any team, even one that has been called off already.
@@ -460,8 +465,8 @@ fn Week.call_off_any(edit self, edit model: Model, edit rng: random.Rng) {
   model.expect_same_as(@db)
 
   members: List<Text> = model.teams[at].group.map(member => member.name)
-  output = report.statuses(@db, members + model.endings.keys()[ended_before..])
-  @calls.push(Call { command: "call-off {at + 1}", output })
+  printed = report.statuses(@db, members + model.endings.keys()[ended_before..])
+  @calls.push(Call { command: "call-off {at + 1}", printed })
 }
 
 // Random lists of steps seldom make a team, so this draws a long, busy week from a seed.
@@ -525,7 +530,7 @@ test "those runs reach teams of every size, and aborts that take partners along"
 
 test "those runs reach every kind of unmet condition" {
   calls = List.filled_by(60, seed => compare_with_model(u64(seed)).calls).join([])
-  reports = calls.map(call => call.output).join("")
+  reports = calls.map(call => call.printed).join("")
   for words in ["no request", "isn't asked", "already has", "no free time", "need a role"] {
     expect reports.contains(words)
   }

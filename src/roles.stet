@@ -3,7 +3,8 @@
 // These members outnumber the roles that they offer between them, so no assignment exists.
 pub data Shortage { members: List<Size>, roles: List<Text> }
 
-pub spec fn is_fair(offers: [List<Text>], roles: [Text]) -> Bool {
+// Says that the first members each have a role that they offered, and that no two have the same.
+pub spec fn is_assignment(offers: [List<Text>], roles: [Text]) -> Bool {
   roles.size <= offers.size
     and (every member in 0..roles.size { offers[member].has(roles[member]) })
     and every a in 0..roles.size {
@@ -22,7 +23,7 @@ pub spec fn is_short(offers: [List<Text>], shortage: Shortage) -> Bool {
 // Members pick in order, and each takes the first of their roles that's free. An earlier member
 // only moves to another of their roles if a later one would otherwise have none.
 pub fn assign(offers: [List<Text>]) -> List<Text> {
-  claim if succeeds { result.size == offers.size and is_fair(offers, result) }
+  claim if succeeds { result.size == offers.size and is_assignment(offers, result) }
   claim if fails shortage { is_short(offers, shortage) }
 
   var roles = List<Text>()
@@ -33,8 +34,8 @@ pub fn assign(offers: [List<Text>]) -> List<Text> {
 
 // Searches breadth first for the shortest chain of moves that frees a role for the next member.
 fn seat_next(offers: [List<Text>], edit roles: List<Text>) {
-  proved require roles.size < offers.size and is_fair(offers, roles)
-  claim if succeeds { is_fair(offers, roles) }
+  proved require roles.size < offers.size and is_assignment(offers, roles)
+  claim if succeeds { is_assignment(offers, roles) }
   claim if fails shortage { is_short(offers, shortage) }
 
   var members: List<Size> = [roles.size], wanted_by = Map<Text, Size>(), at = 0
@@ -79,14 +80,14 @@ fn make_moves(
   wanted_by: Map<Text, Size>,
   first_free: Str,
 ) {
-  proved require is_fair(offers, roles) and are_offered(offers, wanted_by)
+  proved require is_assignment(offers, roles) and are_offered(offers, wanted_by)
   proved require not roles.has(first_free)
-  claim is_fair(offers, roles)
+  claim is_assignment(offers, roles)
 
   var free: Text = first_free
   while wanted_by[free] != roles.size {
     // Nobody holds the role that's in hand, so each move keeps the roles distinct.
-    invariant is_fair(offers, roles) and not roles.has(free)
+    invariant is_assignment(offers, roles) and not roles.has(free)
 
     member = wanted_by[free]
     swap(edit roles[member], edit free)

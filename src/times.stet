@@ -70,7 +70,7 @@ pub fn earliest(needs: Needs) -> Time? {
   var best: Time? = none
   for at, span in spans {
     invariant every other: Time {
-      if is_free(needs, other) and has_time(spans[..at], other) {
+      if is_all_unbooked(needs, other) and has_time(spans[..at], other) {
         best is some(chosen) and not other.is_before(chosen)
       }
     }
@@ -149,24 +149,24 @@ fn overlap(left: [Span], right: [Span]) -> List<Span> {
 // Returns the span's first time from which all that's needed is free for the whole length.
 fn first_free(span: Span, needs: Needs) -> Time? {
   claim if result is some(chosen) {
-    covers(span, chosen.day, chosen.minute) and is_free(needs, chosen)
+    covers(span, chosen.day, chosen.minute) and is_all_unbooked(needs, chosen)
   }
 
   claim every other: Time {
-    if covers(span, other.day, other.minute) and is_free(needs, other) {
+    if covers(span, other.day, other.minute) and is_all_unbooked(needs, other) {
       result is some(chosen) and not other.is_before(chosen)
     }
   }
 
   for day in span.first_day..=span.last_day {
     start = Time { day, minute: span.minute }
-    if is_free(needs, start) { return start }
+    if is_all_unbooked(needs, start) { return start }
   }
 
   none
 }
 
-fn is_free(needs: Needs, start: Time) -> Bool {
+fn is_all_unbooked(needs: Needs, start: Time) -> Bool {
   period = start.lasting(needs.length)
   needs.players.all(player => player.booked.is_free(period))
     and (needs.tables.is_empty() or needs.tables.any(table => table.is_free(period)))

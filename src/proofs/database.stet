@@ -15,8 +15,8 @@ proof fn outcome_is_accounted_for(
 
   prove keeps_endings(arrived.entries, after.entries)
   prove every team: Team {
-    if is_fair(arrived.entries, team) {
-      is_fair(after.entries, team)
+    if meets_every_request(arrived.entries, team) {
+      meets_every_request(after.entries, team)
         and steps_of(arrived.entries, team.seats, team) == steps_of(after.entries, team.seats, team)
     }
   } by {
@@ -25,7 +25,9 @@ proof fn outcome_is_accounted_for(
 
   prove every team: Team {
     if arrived.has_room_for(team) {
-      every at, other in arrived.teams { arrived.called_off.has(at) or not clash(other, team) }
+      every at, other in arrived.teams {
+        arrived.called_off.has(at) or not are_double_booked(other, team)
+      }
     }
   } by {
     room_means_no_clash(arrived, team)
@@ -42,7 +44,7 @@ proof fn outcome_is_accounted_for(
 
 proof fn room_means_no_clash(db: Database, team: Team) {
   require db.has_room_for(team)
-  claim every at, other in db.teams { db.called_off.has(at) or not clash(other, team) }
+  claim every at, other in db.teams { db.called_off.has(at) or not are_double_booked(other, team) }
 }
 
 proof fn still_earliest(
@@ -58,8 +60,8 @@ proof fn still_earliest(
 }
 
 proof fn team_reads_the_same(before: Entries, after: Entries, team: Team) {
-  require keeps_endings(before, after) and is_fair(before, team)
-  claim is_fair(after, team)
+  require keeps_endings(before, after) and meets_every_request(before, team)
+  claim meets_every_request(after, team)
   claim steps_of(before, team.seats, team) == steps_of(after, team.seats, team)
 
   prove every seat in team.seats {
