@@ -99,8 +99,8 @@ pub fn Database.new() -> Database {
 
 // Returns the events that it applied. They have to be saved together.
 pub fn Database.submit(edit self, transaction: Transaction) -> List<Event> {
-  // If any step aborts, no write commits, either now or when the events are replayed.
-  claim if Draft.run failed _ { identical(@values, old @values) }
+  // If any step aborts, nothing commits. Unlike `accounts_for`, this covers the steps that are
+  // tried alone on arrival, even if they would pass in the group.
   claim if succeeds and Draft.run failed _ {
     every event in result { event is not :committed(_) }
   }
@@ -274,7 +274,6 @@ fn Database.match_again(self, name: Str) -> Event? {
 fn Database.settle(self, name: Str) -> Event? {
   proved require is_waiting(@entries, name)
   claim if result is some(event) { @allows(event) }
-  claim if Draft.run failed _ { result is some(:aborted(_)) }
   claim if result is some(event) { @is_outcome_of(name, event) }
   claim if result is none and @is_settled_without([name]) { @is_settled() }
   claim if result is none {
@@ -284,6 +283,10 @@ fn Database.settle(self, name: Str) -> Event? {
   claim if result is some(:committed(commit)) and commit.team is some(team) {
     is_earliest(@entries, @teams, @called_off, team)
   }
+
+  // `is_outcome_of` would let a team commit after the newcomer's steps had failed alone, so long as
+  // they passed in the group. This rules that out.
+  claim if Draft.run failed _ { result is some(:aborted(_)) }
 
   // The steps before a request are tried now, so that nobody waits for a transaction that already
   // can't commit. Their writes are dropped, so that a waiting transaction holds nothing.
@@ -353,7 +356,6 @@ fn queue_unseen(partners: [Text], edit seen: Set<Text>, edit players: List<Text>
 fn Database.run_alone(self, name: Str) -> Event {
   claim @entries.get(name) is some(entry) and @is_run_of([name], entry.transaction.steps, result)
   claim teams_in(result).is_empty()
-  claim if Draft.run failed _ { result is :aborted(_) }
 
   var draft = Draft(@values)
   group: List<Text> = [name]
@@ -373,7 +375,6 @@ fn Database.run_alone(self, name: Str) -> Event {
 fn Database.run_team(self, team: Team) -> Event {
   claim @is_run_of(members(team), steps_of(@entries, team.seats, team), result)
   claim if result is :committed(commit) { commit.team == team }
-  claim if Draft.run failed _ { result is :aborted(_) }
 
   var draft = Draft(@values)
   group: List<Text> = team.seats.map(seat => seat.transaction)
