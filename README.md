@@ -1,16 +1,17 @@
 # Commit If My Friends Do
 
-`entangle` signs up the regulars of a gaming lounge for teams, on terms such as "any evening next week
-that Bob and Cy also play". Each sign-up is a small transaction, which may also pay a fee or record a
-seat. It waits until all the friends that it names have signed up on terms that fit. The program then
-picks the earliest time that suits them all, a role for each and a table if they want one, and commits
-all of their transactions or none. It keeps everything in a folder, which survives kills and power cuts.
+`entangle` signs up the regulars of a gaming lounge for teams, on terms such as "any evening next
+week that Bob and Cy also play". Each sign-up is a small transaction, which may also pay a fee or
+record a seat. It waits until all the friends that it names have signed up on terms that fit. The
+program then picks the earliest time that suits them all, a role for each and a table if they want
+one, and commits all of their transactions or none. It keeps everything in a folder, which survives
+kills and power cuts.
 
 ## Try it
 
-Build the program with `stet build -o tmp/entangle`. In this example, Ann and Bob sign up for a raid,
-and wait for Cy. When Cy signs up the team forms, and only then does Ann pay. The first command makes
-the database, in a folder named `lounge`.
+Build the program with `stet build -o tmp/entangle`. In this example, Ann and Bob sign up for a
+raid, and wait for Cy. When Cy signs up the team forms, and only then does Ann pay. The first
+command makes the database, in a folder named `lounge`.
 
 ```console
 $ tmp/entangle lounge submit <<'END'
@@ -62,8 +63,8 @@ plays/ann/2027-01-13T20:00 = healer
 
 ## Writing a script
 
-A script is a list of transactions, each of which runs from `begin NAME` to `commit`. Words are quoted
-as in a shell, and `#` starts a comment. A transaction can have these lines:
+A script is a list of transactions, each of which runs from `begin NAME` to `commit`. Words are
+quoted as in a shell, and `#` starts a comment. A transaction can have these lines:
 
 | Line | What it does |
 |-|-|
@@ -80,20 +81,21 @@ as in a shell, and `#` starts a comment. A transaction can have these lines:
 | `using TABLE...` | Optional. Asks for one of these tables, with the favorite first. |
 
 A transaction has at most one request, and with none it runs at once. All of a request's lines but
-`lasting` may repeat. After the request, `$time` and `$role` stand for what the group agreed on, and so
-does `$table` if the request has `using`.
+`lasting` may repeat. After the request, `$time` and `$role` stand for what the group agreed on, and
+so does `$table` if the request has `using`.
 
 A team plays for the longest length that a member gave, or else for one minute. It gets the earliest
-offered start at which its members are free for all that time. If any of them has `using`, a table that
-each of those named has to be free too. Otherwise the team takes no table.
+offered start at which its members are free for all that time. If any of them has `using`, a table
+that each of those named has to be free too. Otherwise the team takes no table.
 
-A waiting transaction holds nothing and has written nothing. When its group matches, each member runs
-from its first step on the latest values, oldest member first. If any of them aborts, they all do.
+A waiting transaction holds nothing and has written nothing. When its group matches, each member
+runs from its first step on the latest values, oldest member first. If any of them aborts, they all
+do.
 
-A script with a mistake in it is refused whole, and none of it runs. Lines end in LF or CRLF, and tabs
-may go between words and in comments. Any other control character or Unicode line break is a mistake,
-even in a comment. So is a player, partner, role or table that has a comma in it, or is `and` or `or`,
-since names are separated by spaces alone. NOTES.md has the finer rules.
+A script with a mistake in it is refused whole, and none of it runs. Lines end in LF or CRLF, and
+tabs may go between words and in comments. Any other control character or Unicode line break is a
+mistake, even in a comment. So is a player, partner, role or table that has a comma in it, or is
+`and` or `or`, since names are separated by spaces alone. NOTES.md has the finer rules.
 
 ## Commands
 
@@ -114,12 +116,12 @@ one is interrupted, run it again. A transaction whose name has already arrived i
 
     entangle: refund-ann had already arrived, and wasn't run again
 
-Calling off a team frees its players and its table, and its members then read `called off, was on
-team 1, …`. What their steps wrote isn't undone, and no team's number changes or is used again. Groups
-that were waiting for those minutes are matched at once, beginning with the one that has the oldest
-request. After the team's members, `call-off` prints everyone whom it committed or aborted, group by
-group as they ran, and oldest first within each. Calling off the team again prints only its members,
-so if the first report was lost, look at `status`.
+Calling off a team frees its players and its table, and its members then read
+`called off, was on team 1, …`. What their steps wrote isn't undone, and no team's number changes or
+is used again. Groups that were waiting for those minutes are matched at once, beginning with the
+one that has the oldest request. After the team's members, `call-off` prints everyone whom it
+committed or aborted, group by group as they ran, and oldest first within each. Calling off the team
+again prints only its members, so if the first report was lost, look at `status`.
 
 | Exit code | What it means |
 |-|-|
@@ -132,36 +134,36 @@ If `submit` can't write its notice of a repeat, it still prints its report, and 
 
 ## What to watch out for
 
-**If a friend pays for you, put your payment after your request.** The steps before a request are also
-tried alone, when the transaction arrives, and your friend's steps haven't run by then. If yours fail,
-you abort for good, and your partners go on waiting. Your friend also has to sign up first, since the
-oldest member runs first.
+**If a friend pays for you, put your payment after your request.** The steps before a request are
+also tried alone, when the transaction arrives, and your friend's steps haven't run by then. If
+yours fail, you abort for good, and your partners go on waiting. Your friend also has to sign up
+first, since the oldest member runs first.
 
-**Give each new payment a name of its own.** If you send the same refund twice under one name, both are
-reported as committed, but only the first is paid.
+**Give each new payment a name of its own.** If you send the same refund twice under one name, both
+are reported as committed, but only the first is paid.
 
 **Spell each table and role the same way every time.** The program has no list of them, so any new
 spelling is a new one. `Big` isn't `big`, and two teams can get one real table that way.
 
-**Before you call off a team, give any refund, and cancel stale or doubled requests.** Waiting groups
-are matched at once, even if their time has passed. So a player may abort for want of the refund, or be
-booked and charged for a game that they no longer want.
+**Before you call off a team, give any refund, and cancel stale or doubled requests.** Waiting
+groups are matched at once, even if their time has passed. So a player may abort for want of the
+refund, or be booked and charged for a game that they no longer want.
 
 **Cancel wide offers that can't be met.** Every call-off searches the offers of every waiting group
 again. Such groups make each call-off take seconds, and other writers wait for it.
 
 ## Backing up and restoring
 
-A database is a folder with two files. `journal` has its history, and `head` says how much of that is
-committed. You can back it up while it's in use, so long as you copy `head` first. If `cp` fails
+A database is a folder with two files. `journal` has its history, and `head` says how much of that
+is committed. You can back it up while it's in use, so long as you copy `head` first. If `cp` fails
 because `head` was replaced just then, start again.
 
 ```sh
 mkdir -p backup && cp lounge/head backup/ && cp lounge/journal backup/
 ```
 
-Use a new folder for each backup. A copy is a database of its own, even one that's made of hard links,
-which have to be made in the same order.
+Use a new folder for each backup. A copy is a database of its own, even one that's made of hard
+links, which have to be made in the same order.
 
 To restore a backup, stop sending commands, and move a whole folder into the database's place. A
 command that's still running finishes on the database that it opened.
@@ -171,13 +173,13 @@ cp -R backup restored && mv lounge lounge-before && mv restored lounge
 ```
 
 Never copy over a database's files. A command that's running could mix the two databases, and any
-hard-linked copy would be written over too. And if the copy stops halfway, an old `head` beside a newer
-`journal` undoes the later work with no warning.
+hard-linked copy would be written over too. And if the copy stops halfway, an old `head` beside a
+newer `journal` undoes the later work with no warning.
 
 ## How long it takes
 
-Every command reads the whole history into memory, and groups are meant to be small. Here, a full year
-means twenty tables that are booked every hour from 10:00 to 22:00, which makes 87,600 teams.
+Every command reads the whole history into memory, and groups are meant to be small. Here, a full
+year means twenty tables that are booked every hour from 10:00 to 22:00, which makes 87,600 teams.
 
 | Job | About |
 |-|-|
@@ -197,59 +199,61 @@ The search for a time grows with the number of starts offered, times the number 
 
 ### Proved
 
-The proofs are about the engine's decisions, from when a script has been read until they're saved and
-printed. They don't rule out a crash. Most of the claims are in src/database.stet.
+The proofs are about the engine's decisions, and not about reading a script, writing files or
+printing a report. They don't rule out a crash. Most of the claims are in src/database.stet.
 
 - **You get what you asked for.** Your whole team plays your game at one time that you offered, with
-  every friend that you named. You have a role that you offered, and no teammate has it. You play for at
-  least any length that you gave, and on one of any tables that you named. A sign-up never commits
-  without a team.
-- **Nobody is booked twice.** No player and no table has two teams in the same minute, unless one was
-  called off. They count as busy only while such a team plays.
+  every friend that you named. You have a role that you offered, and no teammate has it. You play
+  for at least any length that you gave, and on one of any tables that you named. A sign-up never
+  commits without a team.
+- **Nobody is booked twice.** No player and no table has two teams in the same minute, unless one
+  was called off. They count as busy in just the minutes of their teams that are still on.
 - **You get the earliest time** at which all of you, and a table if you need one, are free when the
   team forms. The team takes a length or a table only if a member asked for it.
-- **You aren't left waiting if you could play,** after any submit, cancel or call-off, so long as nobody
-  was before. That's so in a new database. Each reason that's found for a wait is true.
-- **A group commits or aborts as one.** If it commits, every step of every member has passed, and the
-  values are just what those steps leave. It only aborts if a step fails, and then no value changes
-  and no team forms. A submitted transaction changes no other that's outside its group.
-- **Nothing runs twice.** Sending a transaction again changes nothing. The engine refuses one just if
-  a different one has its name, or its player is already waiting for that game.
+- **You aren't left waiting if you could play,** after any submit, cancel or call-off, so long as
+  nobody was before. That's so in a new database. Each reason that's found for a wait is true.
+- **A group commits or aborts as one.** If it commits, every step of every member has passed, and
+  the values are just what those steps leave. It only aborts if a step fails, and then no value
+  changes and no team forms. A submitted transaction changes no other that's outside its group.
+- **Nothing runs twice.** Sending a transaction again changes nothing. The engine refuses one just
+  if a different one has its name, or its player is already waiting for that game.
 - **What has ended stays as it ended.** A team keeps its number, members, time and table, and one
   that's called off never comes back. A cancel changes only the waiting transaction that it names.
-- **A call-off frees just what that team held.** It calls off the whole team and no other, and nothing
-  else calls off a team. Its only other effect is that waiting groups run, one after another, by the
-  rules above. It's refused just if no team has had that number, and neither a refusal nor a second
-  call-off changes anything.
-- **What's handed over to be saved is the whole change.** Replaying those records gives the very same
-  state, and each record's bytes, taken alone, read back as that record.
+- **A call-off frees just what that team held.** It calls off the whole team and no other, and
+  nothing else calls off a team. Its only other effect is that waiting groups run, one after
+  another, by the rules above. It's refused just if no team has had that number, and neither a
+  refusal nor a second call-off changes anything.
+- **What's handed over to be saved is the whole change.** Replaying those records gives the very
+  same state, and each record's bytes, taken alone, read back as that record.
 
 ### Checked each time that a database is opened
 
-Every command checks the journal's size and checksum, and refuses the database as damaged if either is
-wrong. It does the same if a saved team isn't what its members asked for, or is booked twice, so those
-two rules hold whatever the journal says. It doesn't check again that a time was the earliest, that a
-team took no more than was asked for, that the writes were right, or that nobody was left waiting.
+Every command checks the journal's size and checksum, and refuses the database as damaged if either
+is wrong. It does the same if a saved team isn't what its members asked for, or is booked twice, so
+those two rules hold whatever the journal says. It doesn't check again that a time was the earliest,
+that a team took no more than was asked for, that the writes were right, or that nobody was left
+waiting.
 
 ### Only tested
 
 - Changes all reach the journal and are read back from it, and no part of a refused script is saved.
-- Kills, power cuts, a failing disk and simultaneous commands lose nothing that was reported, and never
-  leave part of a group or of a call-off. These are simulated, as are replaced folders and hard-linked
-  copies. test/kills.sh also kills the real program.
+- Kills, power cuts, a failing disk and simultaneous commands lose nothing that was reported, and
+  never leave part of a group or of a call-off. These are simulated, as are replaced folders and
+  hard-linked copies. test/kills.sh also kills the real program.
 - Scripts, dates and command lines are read correctly, and so are databases from earlier releases.
-- `$time`, `$role` and `$table` are filled in correctly. The proofs are about a step after that's done.
+- `$time`, `$role` and `$table` are filled in correctly. The proofs are about a step after that's
+  done.
 - A group has no outsider, who could delay or abort it.
 - The engine makes the right choice where several would be valid. Members run and pick roles oldest
-  first, the oldest member with tables gets their favorite, an abort names the right member and reason,
-  and the group with the oldest request goes first after a call-off.
+  first, the oldest member with tables gets their favorite, an abort names the right member and
+  reason, and the group with the oldest request goes first after a call-off.
 - The reports are right. A command names everyone whom it commits or aborts, and every repeat. Lists
-  have the right teams and transactions, no reason for a wait is left out or out of order, and numbers,
-  times, tables, roles and call-offs are printed as they're kept.
+  have the right teams and transactions, no reason for a wait is left out or out of order, and
+  numbers, times, tables, roles and call-offs are printed as they're kept.
 - `cancel` refuses a member of a team, even one that's called off.
 - A team with no length plays for just one minute.
 - Long lists of dates and times are matched quickly, even beside a full year.
 
-To test who's in a group, the engine's choices and the reports, random weeks of sign-ups and call-offs
-are compared with a slow model that tries every subset of the requests (src/model.tests). The tests in
-src/main.tests and src/commands/ run whole commands on a simulated machine.
+To test who's in a group, the engine's choices and the reports, random weeks of sign-ups and
+call-offs are compared with a slow model that tries every subset of the requests (src/model.tests).
+The tests in src/main.tests and src/commands/ run whole commands on a simulated machine.
